@@ -1,0 +1,90 @@
+// The layers under one square metre of the surface. Amounts are whole grams, so that none is lost
+// to rounding. A kilogram is a millimetre of water.
+import ./dating { Formed }
+
+pub type Grams = Int where it >= 0
+
+// In grams per cubic metre.
+pub type Density = Int where 10_000 <= it <= solid_ice
+
+pub const solid_ice = 917_000
+const new_snow = 100_000
+const settled_snow = 450_000
+const lightest_firn = 550_000
+const lightest_ice = 830_000
+
+const settling_days = 30
+const creep_per_day = 200
+
+pub table Kind | typical_density: Density {
+  snow         | 400_000
+  firn         | 650_000
+  ice          | 900_000
+}
+
+pub fn kind_of(density: Density) -> Kind {
+  if density < lightest_firn { :snow } else if density < lightest_ice { :firn } else { :ice }
+}
+
+pub data Layer { formed: Formed, grams: Grams, density: Density } where grams > 0
+
+pub fn Layer.kind(self) -> Kind { kind_of(@density) }
+
+pub fn Layer.thickness_cm(self) -> F64 { 100.0 * F64(@grams) / F64(@density) }
+
+// The bottom layer comes first.
+pub type Column { pub readonly layers: List<Layer> = [] }
+  // Layers stay in age order.
+  claim every i in 1..@layers.size { @layers[i - 1].formed.day <= @layers[i].formed.day }
+
+pub fn Column.new() -> Column {
+  claim result.layers.is_empty()
+
+  Column {}
+}
+
+pub spec fn total_grams(layers: [Layer]) -> Int { layers.sum(layer => layer.grams) }
+
+// Whether a layer from that day may be laid on top.
+pub fn Column.is_no_younger_than(self, day: Int) -> Bool {
+  @layers.is_empty() or @layers[@layers.size - 1].formed.day <= day
+}
+
+pub fn Column.lay(edit self, layer: Layer) {
+  proved require @is_no_younger_than(layer.formed.day)
+  claim @layers == old @layers + [layer]
+
+  @layers.push(layer)
+}
+
+pub fn Column.add_snow(edit self, formed: Formed, grams: Grams) {
+  proved require @is_no_younger_than(formed.day)
+  claim @layers
+    == if grams == 0 {
+      old @layers
+    } else {
+      old @layers + [Layer { formed, grams, density: new_snow }]
+    }
+
+  if grams > 0 { @lay(Layer { formed, grams, density: new_snow }) }
+}
+
+// Snow settles within weeks. Then it creeps, to firn in about a year and to ice in about five.
+fn packed_for_a_day(density: Density) -> Density {
+  claim result >= density
+
+  if kind_of(density) is :ice { return density }
+  density + max((settled_snow - density) / settling_days, creep_per_day)
+}
+
+// Packs every layer for one day.
+pub fn Column.pack(edit self) {
+  claim @layers.size == old @layers.size
+  claim every i, layer in @layers {
+    layer.formed == (old @layers)[i].formed and layer.grams == (old @layers)[i].grams
+  }
+
+  claim total_grams(@layers) == total_grams(old @layers)
+
+  for edit layer in @layers { layer.density = packed_for_a_day(layer.density) }
+}
