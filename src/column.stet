@@ -9,12 +9,16 @@ pub type Density = Int where 10_000 <= it <= solid_ice
 
 pub const solid_ice = 917_000
 const new_snow = 100_000
+const aged_snow = 200_000
 const settled_snow = 450_000
 const lightest_firn = 550_000
 const lightest_ice = 830_000
 
 const settling_days = 30
 const creep_per_day = 200
+
+// A day's melt is shared between layers in millionths of the day.
+const whole_day = 1_000_000
 
 pub table Kind | typical_density: Density {
   snow         | 400_000
@@ -87,4 +91,58 @@ pub fn Column.pack(edit self) {
   claim total_grams(@layers) == total_grams(old @layers)
 
   for edit layer in @layers { layer.density = packed_for_a_day(layer.density) }
+}
+
+// What one day can melt. Warmth acts on every surface alike, and sunlight as far as it's absorbed.
+pub data Heat { warmth: Grams, sunlight: Grams }
+
+fn absorbed_percent(density: Density) -> u8 {
+  match kind_of(density) {
+    :snow => if density < aged_snow { 20 } else { 35 }
+    :firn => 45
+    :ice => 70
+  }
+}
+
+// What would melt in a whole day, if the surface stayed the same.
+fn Heat.melt_per_day(self, surface: Density) -> Grams {
+  @warmth + @sunlight * absorbed_percent(surface) / 100
+}
+
+// Melts for one day, from the top down. Returns what melted of each layer, in that order.
+pub fn Column.melt(edit self, heat: Heat) -> List<Layer> {
+  // Whatever is still covered is untouched, and the top layer can only have thinned.
+  claim @layers.size <= old @layers.size
+  claim every i in 0..@layers.size - 1 { @layers[i] == (old @layers)[i] }
+  claim every i, layer in @layers {
+    layer.formed == (old @layers)[i].formed and layer.grams <= (old @layers)[i].grams
+  }
+
+  claim total_grams(@layers) + total_grams(result) == total_grams(old @layers)
+  claim if heat.warmth == 0 and heat.sunlight == 0 { @layers == old @layers }
+
+  var melted = List<Layer>(), time_left = whole_day
+  while @layers.size > 0 {
+    invariant 0 <= time_left <= whole_day
+    invariant @layers.size <= old @layers.size and @layers == (old @layers)[..@layers.size]
+    invariant total_grams(@layers) + total_grams(melted) == total_grams(old @layers)
+    invariant if heat.warmth == 0 and heat.sunlight == 0 { @layers == old @layers }
+
+    top_at = @layers.size - 1
+    top = @layers[top_at]
+    rate = heat.melt_per_day(top.density)
+    meltable = rate * time_left / whole_day
+    if meltable == 0 { break }
+    if meltable < top.grams {
+      melted.push(Layer { ..top, grams: meltable })
+      @layers[top_at].grams -= meltable
+      break
+    }
+
+    melted.push(top)
+    _ = @layers.pop()
+    time_left -= top.grams * whole_day / rate
+  }
+
+  melted
 }

@@ -31,3 +31,49 @@ test "each kind's typical density is of that kind" {
   kind = each(Kind.all)
   expect kind_of(kind.typical_density) == kind
 }
+
+// Takes the layers from the bottom up, and dates them a year apart.
+fn stacked(layers: [(Kind, Grams)]) -> Column {
+  var column = Column.new()
+  for at, (kind, grams) in layers {
+    column.lay(Layer { formed: Formed.in_year(1000 + at), grams, density: kind.typical_density })
+  }
+
+  column
+}
+
+fn amounts(layers: [Layer]) -> List<Int> { layers.map(layer => layer.grams) }
+
+test "melt takes the top layer first" {
+  var column = stacked([(:ice, 50_000), (:ice, 8000), (:snow, 2000)])
+  expect amounts(column.melt(Heat { warmth: 5000, sunlight: 0 })) == [2000, 3000]
+  expect amounts(column.layers) == [50_000, 5000]
+}
+
+test "a layer that melts exactly leaves the next one whole" {
+  var column = stacked([(:ice, 8000), (:snow, 2000)])
+  expect amounts(column.melt(Heat { warmth: 2000, sunlight: 0 })) == [2000]
+  expect amounts(column.layers) == [8000]
+}
+
+test "sunlight melts dark ice faster than bright snow" {
+  (kind, expected) = each((Kind.snow, 3500), (Kind.firn, 4500), (Kind.ice, 7000))
+  var column = stacked([(kind, 50_000)])
+  expect amounts(column.melt(Heat { warmth: 0, sunlight: 10_000 })) == [expected]
+}
+
+test "new snow is brightest" {
+  var column = fallen(10_000)
+  expect amounts(column.melt(Heat { warmth: 0, sunlight: 10_000 })) == [2000]
+}
+
+test "snow that lasts half the day leaves the ice half a day of sun" {
+  var column = stacked([(:ice, 50_000), (:snow, 1750)])
+  expect amounts(column.melt(Heat { warmth: 0, sunlight: 10_000 })) == [1750, 3500]
+}
+
+test "melt stops at the ground" {
+  var column = stacked([(:ice, 1000), (:snow, 1000)])
+  expect amounts(column.melt(Heat { warmth: 9000, sunlight: 9000 })) == [1000, 1000]
+  expect column.melt(Heat { warmth: 9000, sunlight: 9000 }).is_empty()
+}
