@@ -16,6 +16,7 @@ const lightest_ice = 830_000
 
 const settling_days = 30
 const creep_per_day = 200
+const refreezing_percent = 10
 
 // A day's melt is shared between layers in millionths of the day.
 const whole_day = 1_000_000
@@ -145,4 +146,42 @@ pub fn Column.melt(edit self, heat: Heat) -> List<Layer> {
   }
 
   melted
+}
+
+// Freezes as much of the water as the layer's pores hold, and returns how much that was.
+fn Layer.soak(edit self, water: Grams) -> Grams {
+  claim result <= water and @grams == old @grams + result
+  claim @formed == old @formed
+
+  room = @grams * (solid_ice - @density) / @density
+  frozen = min(water, room)
+  @density = @density * (@grams + frozen) / @grams
+  @grams += frozen
+  frozen
+}
+
+// Meltwater trickles down to the uppermost ice, where a share of it freezes and fills the snow from
+// below. It takes the date of the layer that it fills, since a layer of its own would lie beneath
+// older snow. Returns the water that runs off.
+pub fn Column.refreeze(edit self, meltwater: Grams) -> Grams {
+  claim @layers.size == old @layers.size
+  claim every i, layer in @layers {
+    layer.formed == (old @layers)[i].formed and layer.grams >= (old @layers)[i].grams
+  }
+
+  claim total_grams(@layers) + result == total_grams(old @layers) + meltwater
+  claim result <= meltwater
+
+  var freezing: Grams = meltwater * refreezing_percent / 100
+  draining = meltwater - freezing
+  if freezing == 0 { return draining }
+
+  top_ice = @layers.find_last_where(layer => layer.kind() is :ice)
+  first_porous = if top_ice is some(at) { at + 1 } else { 0 }
+  for at in first_porous..@layers.size {
+    if freezing == 0 { break }
+    freezing -= @layers[at].soak(freezing)
+  }
+
+  draining + freezing
 }

@@ -77,3 +77,23 @@ test "melt stops at the ground" {
   expect amounts(column.melt(Heat { warmth: 9000, sunlight: 9000 })) == [1000, 1000]
   expect column.melt(Heat { warmth: 9000, sunlight: 9000 }).is_empty()
 }
+
+test "a tenth of the meltwater freezes in the snow just above the ice" {
+  var column = stacked([(:firn, 9000), (:ice, 50_000), (:snow, 4000), (:snow, 4000)])
+  expect column.refreeze(10_000) == 9000
+  expect amounts(column.layers) == [9000, 50_000, 5000, 4000]
+  expect column.layers[2].density == 500_000
+}
+
+test "full snow becomes ice, and the rest freezes in the layer above" {
+  var column = stacked([(:ice, 50_000), (:snow, 400), (:snow, 4000)])
+  expect column.refreeze(10_000) == 9000
+  expect amounts(column.layers) == [50_000, 917, 4483]
+  expect column.layers.map(layer => layer.kind()) == [:ice, :ice, :snow]
+}
+
+test "water that finds no pores runs off" {
+  var bare = stacked([(:ice, 50_000)]), thin = stacked([(:snow, 400)])
+  expect bare.refreeze(10_000) == 10_000
+  expect thin.refreeze(10_000) == 10_000 - 517
+}
