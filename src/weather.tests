@@ -1,0 +1,65 @@
+const header = "date,temp_c,precip_mm,sunshine_h\n"
+
+fn july(day: Int) -> Date { Date.of(2027, 7, day) else panic("that's a day in July") }
+
+fn file_of(days: [Int]) -> Text { header + days.map(day => "{july(day)},{day},0,8\n").join("") }
+
+fn refusal(text: Str, start: Date? = none, end: Date? = none) -> Text {
+  _ = parse(text, start, end) catch e { return e.message }
+  "accepted"
+}
+
+test "days come out in order, each with its own reading" {
+  days = parse(file_of([3, 1, 2])).days
+  expect days.map(day => (day.date, day.reading.temp_c))
+    == [(july(1), 1.0), (july(2), 2.0), (july(3), 3.0)]
+}
+
+test "every missing day is named" {
+  expect refusal(file_of([1, 3, 7, 8]))
+    == "the weather is missing for 2027-07-02, 2027-07-04 to 2027-07-06"
+}
+
+test "a leap day can't be left out" {
+  expect refusal("{header}2028-02-28,-5,0,0\n2028-03-01,-5,0,0\n")
+    == "the weather is missing for 2028-02-29"
+}
+
+test "a day that lacks a value is missing, even at the end" {
+  cells = each(",0,8", "5,,8", "5,0,", "NA,0,8", "5,-,8", ",,")
+  expect refusal("{file_of([1])}2027-07-02,{cells}\n") == "the weather is missing for 2027-07-02"
+}
+
+test "a code for an unknown temperature isn't taken for cold" {
+  expect refusal("{header}2027-07-02,-999,0,8\n")
+    == "line 2: temp_c has to be a number from -90 to 60, but is \"-999\" on 2027-07-02"
+}
+
+test "a span that reaches past the file is refused" {
+  file = file_of([5, 6])
+  expect refusal(file, july(3), july(7))
+    == "the weather is missing for 2027-07-03 to 2027-07-04, 2027-07-07"
+  expect refusal(file, start: july(9)) == "the weather is missing for 2027-07-09"
+  expect refusal(file, end: july(2)) == "the weather is missing for 2027-07-02"
+}
+
+test "gaps outside the span don't matter" {
+  expect parse(file_of([1, 5, 6, 9]), july(5), july(6)).days.size == 2
+}
+
+test "faulty dates are refused" {
+  expect refusal(file_of([1, 1])) == "line 3: 2027-07-01 is listed twice"
+  expect refusal(header) == "there are no days"
+  expect refusal("{header}2027-02-30,1,0,0\n")
+    == "line 2: date has to be a date such as 2027-06-30, but is \"2027-02-30\""
+}
+
+test "the gaps hold exactly the days that are left out" (is_listed: [Bool; 9]) {
+  var readings = Map<Int, Reading>(), absent = List<Date>()
+  for at, listed in is_listed {
+    reading = Reading { temp_c: 0.0, precip_mm: 0.0, sunshine_h: 0.0 }
+    if listed { readings[july(at + 1).day_number()] = reading } else { absent.push(july(at + 1)) }
+  }
+
+  expect gaps(readings, july(1), july(9)).flat_map(gap => gap.first.through(gap.last)) == absent
+}
