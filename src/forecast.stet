@@ -33,7 +33,12 @@ pub fn PointDay.is_bare(self) -> Bool { not @morning.is_cover and not @evening.i
 pub data Exposure { date: Date, formed: Formed }
 
 // `days` has an entry for each day of the weather.
-pub data Forecast { name: Text, days: List<PointDay>, exposures: List<Exposure> }
+pub data Forecast {
+  name: Text,
+  days: List<PointDay>,
+  exposures: List<Exposure>,
+  has_old_ice_left: Bool,
+}
 
 // Objects from earlier thaws lie on old ice when it first appears: as many as in this much of it.
 const first_exposure_cm = 10.0
@@ -135,5 +140,6 @@ pub fn run(point: Point, weather: Weather, climate: Climate, min_age: Int) -> Fo
     })
   }
 
-  Forecast { name: point.name, days, exposures }
+  has_old_ice_left = column.layers.any(layer => is_old_ice(layer, weather.last_date(), min_age))
+  Forecast { name: point.name, days, exposures, has_old_ice_left }
 }
