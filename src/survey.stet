@@ -1,0 +1,163 @@
+// Chooses the days on which to visit the patch, and the points to walk on each.
+//
+// Finds pile up at a point as its old ice melts, and decay as they lie there. Walking the point
+// saves what's lying there. The plan tries to save as much as it can.
+import ./forecast { Forecast }
+
+// Days are positions in the weather, and points are positions in the forecasts.
+pub data Limits { visits: Size, points_per_visit: Size, first_day: Size, half_life_days: F64 }
+
+pub data Stop { point: Size, finds: F64 }
+
+pub data Visit { day: Size, stops: List<Stop> }
+
+pub fn Visit.finds(self) -> F64 { @stops.sum(stop => stop.finds) }
+
+pub spec fn is_snow_free(forecasts: [Forecast], point: Int, day: Int) -> Bool {
+  0 <= point < forecasts.size
+    and 0 <= day < forecasts[point].days.size
+    and forecasts[point].days[day].snowfall == 0
+    and forecasts[point].days[day].morning is :old_ice | :ground
+    and forecasts[point].days[day].evening is :old_ice | :ground
+}
+
+pub spec fn is_allowed(visit: Visit, forecasts: [Forecast], limits: Limits) -> Bool {
+  visit.day >= limits.first_day
+    and visit.stops.size <= limits.points_per_visit
+    and every stop in visit.stops { is_snow_free(forecasts, stop.point, visit.day) }
+}
+
+// The share of finds that lasts from one day to the next.
+fn Limits.daily_survival(self) -> F64 { F64(0.5).pow(1.0 / @half_life_days) }
+
+// For each point, whether it's walked on each day.
+fn walked_days(forecasts: [Forecast], visits: [Visit]) -> List<List<Bool>> {
+  var walked = forecasts.map(forecast => List.filled(forecast.days.size, false))
+  for visit in visits {
+    for stop in visit.stops { walked[stop.point][visit.day] = true }
+  }
+
+  walked
+}
+
+// The finds that are lying at a point on each day, before it's walked.
+fn lying_finds(forecast: Forecast, is_walked: [Bool], survival: F64) -> List<F64> {
+  var lying = List.filled(forecast.days.size, 0.0), pile = 0.0
+  for at, day in forecast.days {
+    pile = pile * survival + day.finds
+    lying[at] = pile
+    if is_walked[at] { pile = 0.0 }
+  }
+
+  lying
+}
+
+// What one more walk would add on each day: what's lying there, less what the next walk would have
+// saved of it anyway.
+fn gains_at(forecast: Forecast, is_walked: [Bool], survival: F64) -> List<F64> {
+  var gains = lying_finds(forecast, is_walked, survival), saved_later = 0.0
+  for at in reverse 0..gains.size {
+    saved_later = if is_walked[at] { 1.0 } else { saved_later * survival }
+    gains[at] *= 1.0 - saved_later
+  }
+
+  gains
+}
+
+// By point, and then by day.
+fn gains_beside(visits: [Visit], forecasts: [Forecast], limits: Limits) -> List<List<F64>> {
+  walked = walked_days(forecasts, visits)
+  List.filled_by(
+    forecasts.size,
+    point => gains_at(forecasts[point], walked[point], limits.daily_survival()),
+  )
+}
+
+fn best_visit_on(day: Size, gains: [List<F64>], forecasts: [Forecast], limits: Limits) -> Visit {
+  proved require day >= limits.first_day
+  claim is_allowed(result, forecasts, limits)
+
+  var stops = List<Stop>()
+  for point, forecast in forecasts {
+    invariant every stop in stops { is_snow_free(forecasts, stop.point, day) }
+
+    finds = gains[point][day]
+    if finds > 0.0 and forecast.days[day].is_bare() { stops.push(Stop { point, finds }) }
+  }
+
+  if stops.size > limits.points_per_visit {
+    stops.sort_by(stop => -stop.finds)
+    stops.truncate(limits.points_per_visit)
+  }
+
+  Visit { day, stops }
+}
+
+// The visit that adds most on a free day, or none if none adds anything. The earlier day wins a
+// tie.
+fn best_visit(taken: [Visit], gains: [List<F64>], forecasts: [Forecast], limits: Limits) -> Visit? {
+  claim if result is some(visit) { is_allowed(visit, forecasts, limits) }
+
+  day_count = (try forecasts.first()).days.size
+  var best: Visit? = none, most = 0.0
+  for day in limits.first_day..day_count {
+    invariant if best is some(visit) { is_allowed(visit, forecasts, limits) }
+
+    if taken.any(visit => visit.day == day) { continue }
+    candidate = best_visit_on(day, gains, forecasts, limits)
+    if candidate.finds() > most {
+      most = candidate.finds()
+      best = candidate
+    }
+  }
+
+  best
+}
+
+// Gives each stop what it saves in the whole plan, drops those that save nothing, and puts the
+// richest first.
+fn ranked(visit: Visit, lying: [List<F64>]) -> Visit {
+  claim result.day == visit.day and result.stops.size <= visit.stops.size
+  claim every stop in result.stops {
+    any given in visit.stops { given.point == stop.point }
+  }
+
+  var stops = List<Stop>()
+  for at, stop in visit.stops {
+    invariant stops.size <= at
+    invariant every kept in stops {
+      any given in visit.stops { given.point == kept.point }
+    }
+
+    finds = lying[stop.point][visit.day]
+    if finds > 0.0 { stops.push(Stop { point: stop.point, finds }) }
+  }
+
+  stops.sort_by(stop => (-stop.finds, stop.point))
+  Visit { day: visit.day, stops }
+}
+
+// Returns the visits in date order. All the forecasts have to cover the same days.
+pub fn plan(forecasts: [Forecast], limits: Limits) -> List<Visit> {
+  claim result.size <= limits.visits
+  claim every visit in result { is_allowed(visit, forecasts, limits) }
+
+  var visits = List<Visit>()
+  while visits.size < limits.visits {
+    invariant visits.size <= limits.visits
+    invariant every visit in visits { is_allowed(visit, forecasts, limits) }
+
+    gains = gains_beside(visits, forecasts, limits)
+    visits.push(best_visit(visits, gains, forecasts, limits) else break)
+  }
+
+  walked = walked_days(forecasts, visits)
+  lying = List.filled_by(
+    forecasts.size,
+    point => lying_finds(forecasts[point], walked[point], limits.daily_survival()),
+  )
+  visits
+    .map(visit => ranked(visit, lying))
+    .filter(visit => not visit.stops.is_empty())
+    .sorted_by(visit => visit.day)
+}

@@ -1,0 +1,96 @@
+import ./samples { Sky, forecast_of }
+
+const one_visit = Limits { visits: 1, points_per_visit: 9, first_day: 0, half_life_days: 2.0 }
+
+fn outline(forecasts: [Forecast], limits: Limits) -> List<Text> {
+  plan(forecasts, limits).map(visit => {
+    "{visit.day} {visit.stops.map(stop => forecasts[stop.point].name).join("")}"
+  })
+}
+
+fn bare_ice(skies: [Sky]) -> List<Forecast> { [forecast_of(["ice,1650,900"], skies)] }
+
+fn three_points(skies: [Sky]) -> List<Forecast> {
+  [
+    forecast_of(["ice,1650,900"], skies, "A"),
+    forecast_of(["snow,2027,9", "ice,4000 BC,900"], skies, "B"),
+    forecast_of(["ice,300,7"], skies, "C"),
+  ]
+}
+
+test "one visit goes at the end of the melt, before its finds decay" {
+  expect outline(bare_ice([:heatwave, :heatwave, :heatwave, :heatwave, :frost]), Limits {
+    ..one_visit,
+    half_life_days: 14.0,
+  }) == ["3 A"]
+}
+
+test "the visit goes before the snow comes" {
+  expect outline(bare_ice([:heatwave, :snow, :frost, :frost]), one_visit) == ["0 A"]
+}
+
+test "nobody is sent out if snow falls every day" {
+  expect outline(bare_ice([:sleet, :sleet, :sleet]), one_visit).is_empty()
+}
+
+test "older ice is walked first, and kept when there's no time for all" {
+  forecasts = three_points([:heatwave, :heatwave])
+  expect outline(forecasts, one_visit) == ["1 BCA"]
+  expect outline(forecasts, Limits { ..one_visit, points_per_visit: 2 }) == ["1 BC"]
+}
+
+test "visits that would save nothing aren't used" {
+  expect outline(bare_ice([:heatwave, :frost, :frost]), Limits { ..one_visit, visits: 1_000_000 })
+    == ["0 A"]
+}
+
+test "no visit is planned before the first day, or without an allowance" {
+  forecasts = bare_ice([:heatwave, :frost, :frost])
+  expect outline(forecasts, Limits { ..one_visit, first_day: 2 }) == ["2 A"]
+  expect outline(forecasts, Limits { ..one_visit, first_day: 3 }).is_empty()
+  expect outline(forecasts, Limits { ..one_visit, visits: 0 }).is_empty()
+  expect outline([], one_visit).is_empty()
+}
+
+test "ground is searched where old ice has melted away, and nowhere else" {
+  skies: [Sky; 2] = [:heatwave, :frost]
+  forecasts = [
+    forecast_of(["snow,2027,1"], skies, "A"),
+    forecast_of(["snow,2027,1", "ice,300,1"], skies, "B"),
+  ]
+  expect outline(forecasts, one_visit) == ["1 B"]
+}
+
+// Follows each day's finds by itself, to the first walk that comes after it.
+fn modelled_savings(visits: [Visit], forecasts: [Forecast], half_life_days: F64) -> F64 {
+  var saved = 0.0
+  for point, forecast in forecasts {
+    walks =
+      visits.filter(visit => visit.stops.any(stop => stop.point == point)).map(visit => visit.day)
+    for emerged, day in forecast.days {
+      walk = walks.filter(walk => walk >= emerged).min() else continue
+      saved += day.finds / F64(2.0).pow(F64(walk - emerged) / half_life_days)
+    }
+  }
+
+  saved
+}
+
+type Few = Int where 1 <= it <= 3
+
+test "a plan saves what it says, on separate days and in walking order" (
+  skies: [Sky; 12],
+  visits: Few,
+  points_per_visit: Few,
+) {
+  forecasts = three_points(skies)
+  planned = plan(forecasts, Limits { ..one_visit, visits, points_per_visit })
+  expect (planned.sum(visit => visit.finds()) - modelled_savings(planned, forecasts, 2.0)).abs()
+    < 1e-6
+  for at in 1..planned.size { expect planned[at - 1].day < planned[at].day }
+  for visit in planned {
+    expect skies[visit.day] is not :snow | :sleet
+    expect Set.of(visit.stops.map(stop => stop.point)).size == visit.stops.size > 0
+    expect visit.stops.map(stop => -stop.finds).is_sorted()
+  }
+}
