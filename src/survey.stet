@@ -7,6 +7,9 @@ import ./forecast { Forecast }
 // Days are positions in the weather, and points are positions in the forecasts.
 pub data Limits { visits: Size, points_per_visit: Size, first_day: Size, half_life_days: F64 }
 
+// A move has to gain more than rounding could, or two equal days might swap for ever.
+const worth_moving = 1.0001
+
 pub data Stop { point: Size, finds: F64 }
 
 pub data Visit { day: Size, stops: List<Stop> }
@@ -114,6 +117,31 @@ fn best_visit(taken: [Visit], gains: [List<F64>], forecasts: [Forecast], limits:
   best
 }
 
+// The first visits were placed before the later ones were known. So this moves each visit to its
+// best day and points, given the others, until none is worth moving.
+fn improve(edit visits: List<Visit>, forecasts: [Forecast], limits: Limits) {
+  proved require every visit in visits { is_allowed(visit, forecasts, limits) }
+  claim every visit in visits { is_allowed(visit, forecasts, limits) }
+  claim visits.size == old visits.size
+
+  var has_moved = true
+  while has_moved {
+    has_moved = false
+    for at in 0..visits.size {
+      current = visits.remove(at)
+      gains = gains_beside(visits, forecasts, limits)
+      worth = current.stops.sum(stop => gains[stop.point][current.day])
+      if best_visit(visits, gains, forecasts, limits) is some(best)
+          and best.finds() > worth * worth_moving {
+        visits.insert(at, best)
+        has_moved = true
+      } else {
+        visits.insert(at, current)
+      }
+    }
+  }
+}
+
 // Gives each stop what it saves in the whole plan, drops those that save nothing, and puts the
 // richest first.
 fn ranked(visit: Visit, lying: [List<F64>]) -> Visit {
@@ -151,6 +179,7 @@ pub fn plan(forecasts: [Forecast], limits: Limits) -> List<Visit> {
     visits.push(best_visit(visits, gains, forecasts, limits) else break)
   }
 
+  improve(edit visits, forecasts, limits)
   walked = walked_days(forecasts, visits)
   lying = List.filled_by(
     forecasts.size,

@@ -94,3 +94,35 @@ test "a plan saves what it says, on separate days and in walking order" (
     expect visit.stops.map(stop => -stop.finds).is_sorted()
   }
 }
+
+fn walk_on(day: Size, forecasts: [Forecast]) -> Visit {
+  var stops = List<Stop>()
+  for point, forecast in forecasts {
+    if forecast.days[day].is_bare() { stops.push(Stop { point, finds: 0.0 }) }
+  }
+
+  Visit { day, stops }
+}
+
+test "an early choice is moved once the others are known" {
+  // The best single day isn't one of the best two, as a search of every pair shows.
+  forecasts = bare_ice([:heatwave, :heatwave, :thaw, :thaw, :heatwave])
+  expect outline(forecasts, one_visit) == ["1 A"]
+  expect outline(forecasts, Limits { ..one_visit, visits: 2 }) == ["0 A", "4 A"]
+}
+
+test "no visit would do better on another day" (skies: [Sky; 12], visits: Few) {
+  forecasts = three_points(skies)
+  planned = plan(forecasts, Limits { ..one_visit, visits })
+  saved = modelled_savings(planned, forecasts, 2.0)
+
+  // The position after the last visit stands for one that the plan left unused.
+  for moved in 0..min(planned.size + 1, visits) {
+    for day in 0..skies.size {
+      var other = copy planned
+      if moved < other.size { _ = other.remove(moved) }
+      other.push(walk_on(day, forecasts))
+      expect modelled_savings(other, forecasts, 2.0) <= saved * 1.001
+    }
+  }
+}
