@@ -39,7 +39,9 @@ fn with_tool(scene: fn()) {
   scenarios.run(main, autostart: false, files: files, scene)
 }
 
-fn run_with(options: Str) -> CommandResult { run_command("p.csv l.csv w.csv {options}") }
+fn run_with(options: Str, visits: Int = 2) -> CommandResult {
+  run_command("p.csv l.csv w.csv --visits={visits} {options}")
+}
 
 fn failure(exit_code: u8, message: Str) -> CommandResult {
   CommandResult { exit_code, stderr: "icepatch: {message}\n" }
@@ -65,9 +67,10 @@ test "a missing day is refused by date, and nothing is predicted" with scenarios
 
 test "a faulty file is named" with scenarios {
   with_tool(() => {
-    expect run_command("l.csv p.csv w.csv")
+    expect run_command("l.csv p.csv w.csv --visits 2")
       == failure(1, "l.csv: there's no column named slope_deg")
-    expect run_command("p.csv x.csv w.csv") == failure(2, "\"x.csv\": no such file or folder")
+    expect run_command("p.csv x.csv w.csv --visits 2")
+      == failure(2, "\"x.csv\": no such file or folder")
     write_file("l.csv", [u8(0xF8)])
     expect run_with("") == failure(1, "l.csv: save this file as CSV in UTF-8")
   })
@@ -75,6 +78,8 @@ test "a faulty file is named" with scenarios {
 
 test "options are checked" with scenarios {
   option = each(
+    "--points-per-visit 0",
+    "--half-life 0",
     "--min-age 0",
     "--latitude 91",
     "--melt-factor 0",
@@ -92,9 +97,52 @@ test "options reach the prediction" with scenarios {
   })
 }
 
+fn visit_dates(result: CommandResult) -> List<Text> {
+  lines = result.stdout.lines().filter(line => line.starts_with("Visit "))
+  lines.map(line => Text(line.words().get(3) else panic("a visit has a date")))
+}
+
+test "a large allowance never sends the team onto the fresh snow of 1 to 3 August" with scenarios {
+  with_tool(() => {
+    // The wind keeps Kanten clear of snow, but its ice has gone by then, and so have its finds.
+    expect visit_dates(run_with("", 99)) == ["2027-07-29", "2027-07-30", "2027-07-31", "2027-08-04"]
+
+    // If nobody has been there, it's the one point to walk.
+    output = run_with("--survey-from 2027-08-01 --end 2027-08-03", 99)
+    expect visit_dates(output) == ["2027-08-01"]
+    expect output.stdout.contains("1  Kanten") and not output.stdout.contains("2  Tunga")
+  })
+}
+
+test "the team's limits are kept" with scenarios {
+  with_tool(() => {
+    for visits in 0..=4 { expect visit_dates(run_with("", visits)).size == visits }
+    expect run_with("", -1).exit_code == 2
+    expect run_command("p.csv l.csv w.csv").exit_code == 2
+    expect not run_with("--points-per-visit 1").stdout.contains("    2  ")
+    expect run_with("--survey-from 2020-01-01").stdout == whole_report
+    expect run_with("--survey-from 2027-08-05")
+      == failure(1, "--survey-from is 2027-08-05, but the prediction ends on 2027-08-04")
+  })
+}
+
+test "the faster objects decay, the sooner the visit" with scenarios {
+  with_tool(() => {
+    expect visit_dates(run_with("--half-life 1", 1)) == ["2027-07-31"]
+    expect visit_dates(run_with("--half-life 100", 1)) == ["2027-08-04"]
+  })
+}
+
+test "an empty plan says why" with scenarios {
+  with_tool(() => {
+    expect run_with("", 0).stdout.contains("No visit is proposed: the allowance is 0.\n")
+    expect run_with("--min-age 9000").stdout.contains("No visit is proposed: no point with finds")
+  })
+}
+
 test "a reader that goes away ends the tool with 141" with scenarios {
   with_tool(() => {
-    process = start_command("p.csv l.csv w.csv")
+    process = start_command("p.csv l.csv w.csv --visits 2")
     process.close_output()
     expect process.wait_for_exit(1m) == 141
   })

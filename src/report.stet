@@ -1,12 +1,66 @@
 // The report for people to read.
+import time { Date }
 import unicode
+import ./dating { Formed }
 import ./forecast { Forecast }
+import ./survey { Limits, Visit }
 import ./weather { Weather }
 
 pub fn heading(forecasts: [Forecast], weather: Weather, min_age: Int) -> Text {
   points = forecasts.size.with_noun("point", "points")
   "{points}, from {weather.first_date()} to {weather.last_date()}."
     + " Old ice is at least {min_age.with_noun("year", "years")} old.\n"
+}
+
+const weekdays: [Str; 7] = ["Mon", "Tue", "Wed", "Thu", "Fri", "Sat", "Sun"]
+
+pub fn plan(visits: [Visit], forecasts: [Forecast], weather: Weather, limits: Limits) -> Text {
+  if visits.is_empty() {
+    return "SURVEY PLAN\nNo visit is proposed: {why_no_visit(limits)}.\n"
+  }
+
+  emerged = survey.emerged_finds(forecasts)
+  saved = percent(visits.sum(visit => visit.finds()), emerged)
+  var text = "SURVEY PLAN\n{visits.size} of {limits.visits.with_noun("visit", "visits")},"
+    + " saving about {saved} of the finds that emerge.\n"
+  for at, visit in visits {
+    day = weather.days[visit.day]
+    text.add("\nVisit {at + 1}: {weekdays[day.date.weekday() - 1]} {day.date}")
+    text.add(" ({day.reading.temp_c} °C, {day.reading.precip_mm} mm,")
+    text.add(" {day.reading.sunshine_h} h of sun)\n")
+
+    var rows: List<List<Text>> = [["Order", "Point", "Surface", "Oldest ice so far", "Finds"]]
+    for order, stop in visit.stops {
+      forecast = forecasts[stop.point]
+      rows.push([
+        "{order + 1}",
+        forecast.name,
+        forecast.days[visit.day].evening.label,
+        "{oldest_exposed(forecast, day.date)}",
+        percent(stop.finds, emerged),
+      ])
+    }
+
+    text.add(unicode.format_table(rows, [:right, :left, :left, :left, :right]))
+  }
+
+  text
+}
+
+fn why_no_visit(limits: Limits) -> Str {
+  if limits.visits == 0 { return "the allowance is 0" }
+  "no point with finds is bare for a whole day that's open to survey"
+}
+
+fn percent(part: F64, whole: F64) -> Text {
+  share = 100.0 * part / whole
+  if share < 0.1 { "<0.1%" } else { "{share.to_fixed(1)}%" }
+}
+
+fn oldest_exposed(forecast: Forecast, date: Date) -> Formed {
+  latest = forecast.exposures.last_where(exposure => exposure.date <= date)
+    else panic("finds only come from ice that was exposed")
+  latest.formed
 }
 
 pub fn exposures(forecasts: [Forecast]) -> Text {

@@ -16,6 +16,10 @@ pub data Visit { day: Size, stops: List<Stop> }
 
 pub fn Visit.finds(self) -> F64 { @stops.sum(stop => stop.finds) }
 
+pub fn emerged_finds(forecasts: [Forecast]) -> F64 {
+  forecasts.sum(forecast => forecast.days.sum(day => day.finds))
+}
+
 pub spec fn is_snow_free(forecasts: [Forecast], point: Int, day: Int) -> Bool {
   0 <= point < forecasts.size
     and 0 <= day < forecasts[point].days.size

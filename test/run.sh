@@ -21,14 +21,14 @@ expect_text() {
 printf 'point,slope_deg,shade,drift\nA,10,0,1\n' > points
 printf 'point,kind,formed,thickness_cm\nA,snow,2027,2\nA,ice,1300 BC,100\n' > layers
 printf 'date,temp_c,precip_mm,sunshine_h\n2027-08-01,8,0,10\n2027-08-02,8,0,10\n' > weather
-expect_exit 0 "$PROGRAM" points layers weather
+expect_exit 0 "$PROGRAM" points layers weather --visits 1
 expect_text out '2027-08-01  1300 BC'
 
 printf '2027-08-04,8,0,10\n' >> weather
-expect_exit 1 "$PROGRAM" points layers weather
+expect_exit 1 "$PROGRAM" points layers weather --visits 1
 expect_text err 'the weather is missing for 2027-08-03'
 
-expect_exit 2 "$PROGRAM" points layers missing
+expect_exit 2 "$PROGRAM" points layers missing --visits 1
 expect_text err 'no such file or folder'
 
 expect_exit 0 "$PROGRAM" --help
