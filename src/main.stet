@@ -3,6 +3,7 @@ import cli
 import io
 import system
 import time { Date }
+import ./calendar
 import ./climate { Climate }
 import ./forecast
 import ./patch
@@ -106,6 +107,7 @@ fn predict(options: Options) -> Text {
     report.heading(forecasts, season, options.min_age),
     report.plan(visits, forecasts, season, limits),
     report.exposures(forecasts),
+    calendar.draw(visits, forecasts, season),
   ].join("\n")
 }
 

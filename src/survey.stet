@@ -38,7 +38,7 @@ pub spec fn is_allowed(visit: Visit, forecasts: [Forecast], limits: Limits) -> B
 fn Limits.daily_survival(self) -> F64 { F64(0.5).pow(1.0 / @half_life_days) }
 
 // For each point, whether it's walked on each day.
-fn walked_days(forecasts: [Forecast], visits: [Visit]) -> List<List<Bool>> {
+pub fn walked_days(forecasts: [Forecast], visits: [Visit]) -> List<List<Bool>> {
   var walked = forecasts.map(forecast => List.filled(forecast.days.size, false))
   for visit in visits {
     for stop in visit.stops { walked[stop.point][visit.day] = true }

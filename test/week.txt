@@ -19,3 +19,14 @@ Tunga   2027-07-30  AD 1650
 Søkket  never       (at least 115.3 cm covers it)
 Kanten  2027-07-29  AD 900
 Fonna   never       (it has no old ice)
+
+CALENDAR
+W walk it   # old ice all day   + old ice for part of the day
+. snow      : firn              - young ice   _ ground
+
+        July 2027  August 2027
+        29         1
+Tunga   .+W        ..+W
+Søkket  ...        ....
+Kanten  ##W        ____
+Fonna   :::        ...:

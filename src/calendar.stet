@@ -1,0 +1,103 @@
+// Draws the months in which something can be searched, with a character for each point and day.
+import time { YearMonth }
+import unicode
+import ./forecast { Forecast, PointDay, Surface }
+import ./survey { Visit }
+import ./weather { Weather }
+
+// Two months and a point's name fit in 80 columns.
+const months_per_block = 2
+
+const legend = """
+  W walk it   # old ice all day   + old ice for part of the day
+  . snow      : firn              - young ice   _ ground
+
+  """
+
+fn shows_old_ice(day: PointDay) -> Bool { day.morning is :old_ice or day.evening is :old_ice }
+
+table symbol(morning: Surface, evening: Surface) -> Str {
+  :old_ice   | :old_ice or :ground => "#"
+  :old_ice   | _                   => "+"
+  _          | :old_ice            => "+"
+  :snow      | _                   => "."
+  :firn      | _                   => ":"
+  :young_ice | _                   => "-"
+  :ground    | _                   => "_"
+}
+
+fn strip(month: Month, forecast: Forecast, is_walked: [Bool]) -> Text {
+  var symbols = ""
+  for at in month.days {
+    day = forecast.days[at]
+    symbols.add(if is_walked[at] { "W" } else { symbol(day.morning, day.evening) })
+  }
+
+  symbols
+}
+
+// The days of a month that the weather covers, as positions in it.
+data Month { name: YearMonth, days: List<Int> }
+
+fn months_of(weather: Weather) -> List<Month> {
+  var months = List<Month>()
+  for at, day in weather.days {
+    if at == 0 or day.date.day == 1 { months.push(Month { name: day.date.year_month(), days: [] }) }
+    months[months.size - 1].days.push(at)
+  }
+
+  months
+}
+
+// Numbers the first day shown and each fifth day, wherever there's room.
+fn ruler(month: Month, weather: Weather) -> Text {
+  var marks = ""
+  for column, at in month.days {
+    day = weather.days[at].date.day
+    if column == 0 or (day % 5 == 0 and marks.size < column) {
+      marks = marks.pad_end(column) + "{day}"
+    }
+  }
+
+  marks
+}
+
+fn block(months: [Month], forecasts: [Forecast], walked: [List<Bool>], weather: Weather) -> Text {
+  var titles: List<Text> = [""], rulers: List<Text> = [""]
+  for month in months {
+    titles.push("{time.month_names[month.name.month - 1]} {month.name.year}")
+    rulers.push(ruler(month, weather))
+  }
+
+  var rows: List<List<Text>> = [titles, rulers]
+  for point, forecast in forecasts {
+    var row: List<Text> = [forecast.name]
+    for month in months { row.push(strip(month, forecast, walked[point])) }
+    rows.push(row)
+  }
+
+  unicode.format_table(rows, [])
+}
+
+fn is_worth_showing(day: Int, visits: [Visit], forecasts: [Forecast]) -> Bool {
+  visits.any(visit => visit.day == day)
+    or forecasts.any(forecast => shows_old_ice(forecast.days[day]))
+}
+
+pub fn draw(visits: [Visit], forecasts: [Forecast], weather: Weather) -> Text {
+  var months = months_of(weather)
+  months.retain(month => month.days.any(day => is_worth_showing(day, visits, forecasts)))
+  if months.is_empty() {
+    return "CALENDAR\nNo day begins or ends with old ice on top.\n"
+  }
+
+  walked = survey.walked_days(forecasts, visits)
+  var text = "CALENDAR\n{legend}"
+  for year in months.chunks_by(month => month.name.year) {
+    for group in year.chunks(months_per_block) {
+      text.add("\n{block(group, forecasts, walked, weather)}")
+    }
+  }
+
+  text
+}

@@ -1,0 +1,40 @@
+import ./samples { Sky, forecast_of, weather_of }
+import ./survey { Stop }
+
+fn drawn(layers: [Str], skies: [Sky], visits: [Visit] = []) -> List<Text> {
+  text = draw(visits, [forecast_of(layers, skies)], weather_of(skies))
+  text.lines().map(line => Text(line))
+}
+
+test "each kind of day has its symbol" {
+  layers = ["snow,2027,1", "firn,2025,2", "ice,2020,10", "ice,1650,10"]
+  skies: [Sky; 10] = [
+    :thaw,
+    :thaw,
+    :heatwave,
+    :heatwave,
+    :frost,
+    :sleet,
+    :thaw,
+    :heatwave,
+    :heatwave,
+    :frost,
+  ]
+  visit = Visit { day: 6, stops: [Stop { point: 0, finds: 1.0 }] }
+  expect drawn(layers, skies, [visit]).last_items(3)
+    == ["   July 2027", "   1   5    10", "A  .:-+#+W##_"]
+}
+
+test "months under snow are left out" {
+  skies = List.filled(33, Sky.frost) + [Sky.heatwave, Sky.snow] + List.filled(60, Sky.frost)
+  expect drawn(["snow,2027,1", "ice,1650,90"], skies)[4..] == [
+    "   August 2027",
+    "   1   5    10   15   20   25   30",
+    "A  ..+............................",
+  ]
+}
+
+test "a season with no old ice has no months" {
+  expect drawn(["snow,2027,90", "ice,1650,90"], [:thaw])
+    == ["CALENDAR", "No day begins or ends with old ice on top."]
+}
