@@ -4,11 +4,14 @@ import time { Date }
 // The year before AD 1 is 0 here, and is written as 1 BC.
 pub type Year = Int where -1_000_000 <= it <= 9999
 
+// A date is printed in the way that it was given.
+type Notation = exact(Date) | era | before_present
+
 pub type Formed {
   pub readonly year: Year,
   // Days since 1970, which is what orders layers. A bare year counts as its 1 January.
   pub readonly day: Int,
-  is_exact: Bool,
+  notation: Notation,
 }
 
 const radiocarbon_present = 1950
@@ -17,14 +20,14 @@ const days_in_400_years = 146_097
 pub fn Formed.on(date: Date) -> Formed {
   claim result.day == date.day_number()
 
-  Formed { year: date.year, day: date.day_number(), is_exact: true }
+  Formed { year: date.year, day: date.day_number(), notation: :exact(date) }
 }
 
 pub fn Formed.in_year(year: Year) -> Formed {
   // A Date can't be BC, but the calendar repeats every 400 years.
   new_year = Date { year: year.floor_mod(400), month: 1, day: 1 }
   day = new_year.day_number() + year.floor_div(400) * days_in_400_years
-  Formed { year, day, is_exact: false }
+  Formed { year, day, notation: :era }
 }
 
 // Reads 2027-06-30, or 30.06.2027 as a Norwegian spreadsheet writes it.
@@ -43,11 +46,16 @@ pub fn Formed.parse(text: Str) -> Formed? {
   year = match words.words().list() {
     [digits] | ["AD", digits] | [digits, "AD" | "CE"] => try parse_era_year(digits)
     [digits, "BC" | "BCE"] => 1 - (try parse_era_year(digits))
-    [digits, "BP"] => radiocarbon_present - (try digits.parse_digits(10))
+    [digits, "BP"] => return parse_before_present(digits)
     else => return none
   }
 
   Formed.in_year(try Year.of(year))
+}
+
+fn parse_before_present(digits: Str) -> Formed? {
+  year = try Year.of(radiocarbon_present - (try digits.parse_digits(10)))
+  Formed { ..Formed.in_year(year), notation: :before_present }
 }
 
 // Neither era has a year 0.
@@ -61,7 +69,10 @@ pub fn Formed.age_on(self, date: Date) -> Int { date.year - @year }
 
 pub Formed is Shown {
   fn text(self) -> Text {
-    if @is_exact { return "{Date.from_day_number(@day)}" }
-    if @year >= 1 { "AD {@year}" } else { "{1 - @year} BC" }
+    match @notation {
+      :exact(date) => "{date}"
+      :era => if @year >= 1 { "AD {@year}" } else { "{1 - @year} BC" }
+      :before_present => "{radiocarbon_present - @year} BP"
+    }
   }
 }

@@ -10,9 +10,14 @@ test "dates and years are read as archaeologists write them" {
   expect reprinted("300 CE") == "AD 300"
   expect reprinted("1300 BC") == "1300 BC"
   expect reprinted("1 BCE") == "1 BC"
-  expect reprinted("0 BP") == "AD 1950"
-  expect reprinted("1950 BP") == "1 BC"
-  expect reprinted("3200 BP") == "1251 BC"
+  expect reprinted("3200 bp") == "3200 BP"
+}
+
+test "years BP count back from 1950" {
+  (given, same) = each(("0 BP", "AD 1950"), ("1950 BP", "1 BC"), ("3200 BP", "1251 BC"))
+  (some(before_present), some(in_era)) =
+    (Formed.parse(given), Formed.parse(same)) else panic("both are years")
+  expect (before_present.year, before_present.day) == (in_era.year, in_era.day)
 }
 
 test "what isn't clearly a date or a year is refused" {
