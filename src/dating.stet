@@ -64,8 +64,12 @@ fn parse_era_year(digits: Str) -> Int? {
   if year == 0 { none } else { year }
 }
 
-// The age in calendar years.
-pub fn Formed.age_on(self, date: Date) -> Int { date.year - @year }
+// The age in whole years, so that December's snow isn't a year old in January.
+pub fn Formed.age_on(self, date: Date) -> Int {
+  awaits_anniversary =
+    @notation is :exact(formed) and (date.month, date.day) < (formed.month, formed.day)
+  date.year - @year - (if awaits_anniversary { 1 } else { 0 })
+}
 
 pub Formed is Shown {
   fn text(self) -> Text {

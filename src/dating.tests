@@ -43,3 +43,11 @@ test "each year comes a year after the one before, in both eras" {
 test "a bare year counts as its first day" (date: Date) {
   expect Formed.in_year(date.year).day == date.day_number() - date.day_of_year() + 1
 }
+
+test "a layer is a year older on each anniversary" {
+  snow = Formed.on(Date { year: 2026, month: 12, day: 31 })
+  expect snow.age_on(Date { year: 2027, month: 1, day: 1 }) == 0
+  expect snow.age_on(Date { year: 2027, month: 12, day: 30 }) == 0
+  expect snow.age_on(Date { year: 2027, month: 12, day: 31 }) == 1
+  expect Formed.in_year(1650).age_on(Date { year: 2027, month: 1, day: 1 }) == 377
+}
