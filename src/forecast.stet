@@ -40,6 +40,11 @@ pub data Forecast {
   has_old_ice_left: Bool,
 }
 
+// The oldest ice that has come to the surface by the end of that day.
+pub fn Forecast.oldest_exposed(self, date: Date) -> Formed? {
+  @exposures.last_where(exposure => exposure.date <= date)?.formed
+}
+
 // Objects from earlier thaws lie on old ice when it first appears: as many as in this much of it.
 const first_exposure_cm = 10.0
 

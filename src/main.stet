@@ -5,6 +5,7 @@ import system
 import time { Date }
 import ./calendar
 import ./climate { Climate }
+import ./daily
 import ./forecast
 import ./patch
 import ./report
@@ -32,6 +33,7 @@ data Options {
   min_age: Years = 10,  // ice counts as old from this age
   latitude: Latitude = 61.6,  // in degrees north
   melt_factor: Factor = 1.0,  // scale all melting, to match measurements
+  csv: Bool,  // print a row for each point and day, in place of the report
 } where is_in_order(start, end), "--end is before --start"
 
 Options is cli.Cli {
@@ -103,6 +105,8 @@ fn predict(options: Options) -> Text {
   climate = Climate(options.latitude, options.melt_factor)
   forecasts = points.map(point => forecast.run(point, season, climate, options.min_age))
   visits = survey.plan(forecasts, limits)
+  if options.csv { return daily.sheet(visits, forecasts, season) }
+
   [
     report.heading(forecasts, season, options.min_age),
     report.plan(visits, forecasts, season, limits),

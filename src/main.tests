@@ -55,6 +55,24 @@ test "a week's report" with scenarios {
   })
 }
 
+const whole_sheet: Str = embed "../test/week.csv"
+
+test "the same week as CSV" with scenarios {
+  with_tool(() => {
+    expect run_with("--csv") == CommandResult { stdout: whole_sheet }
+  })
+}
+
+test "a point's name can't run as a formula, or garble the report" with scenarios {
+  with_tool(() => {
+    write_file("p.csv", points_csv.replace("Fonna", "=1+1").replace("Tunga", "\u{1b}[2J"))
+    write_file("l.csv", layers_csv.replace("Fonna", "=1+1").replace("Tunga", "\u{1b}[2J"))
+    expect run_with("--csv").stdout.contains("'=1+1")
+    expect run_with("") is CommandResult { exit_code: 0, stdout, .. }
+      and not stdout.contains("\u{1b}")
+  })
+}
+
 test "a missing day is refused by date, and nothing is predicted" with scenarios {
   with_tool(() => {
     write_file("w.csv", weather_csv.replace("2027-08-02,-2,0,9\n", ""))

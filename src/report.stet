@@ -1,7 +1,5 @@
 // The report for people to read.
-import time { Date }
 import unicode
-import ./dating { Formed }
 import ./forecast { Forecast }
 import ./survey { Limits, Visit }
 import ./weather { Weather }
@@ -32,11 +30,12 @@ pub fn plan(visits: [Visit], forecasts: [Forecast], weather: Weather, limits: Li
     var rows: List<List<Text>> = [["Order", "Point", "Surface", "Oldest ice so far", "Finds"]]
     for order, stop in visit.stops {
       forecast = forecasts[stop.point]
+      oldest = forecast.oldest_exposed(day.date) else panic("finds only come from exposed ice")
       rows.push([
         "{order + 1}",
         forecast.name,
         forecast.days[visit.day].evening.label,
-        "{oldest_exposed(forecast, day.date)}",
+        "{oldest}",
         percent(stop.finds, emerged),
       ])
     }
@@ -55,12 +54,6 @@ fn why_no_visit(limits: Limits) -> Str {
 fn percent(part: F64, whole: F64) -> Text {
   share = 100.0 * part / whole
   if share < 0.1 { "<0.1%" } else { "{share.to_fixed(1)}%" }
-}
-
-fn oldest_exposed(forecast: Forecast, date: Date) -> Formed {
-  latest = forecast.exposures.last_where(exposure => exposure.date <= date)
-    else panic("finds only come from ice that was exposed")
-  latest.formed
 }
 
 pub fn exposures(forecasts: [Forecast]) -> Text {

@@ -1,0 +1,36 @@
+// The prediction as CSV, with a row for each point and day, for a map or a spreadsheet.
+import csv
+import ./forecast { Forecast }
+import ./survey { Visit }
+import ./weather { Weather }
+
+const header: List<Text> = [
+  "point", "date", "morning", "evening", "bare", "cover_cm", "oldest_exposed", "walk_order",
+]
+
+pub fn sheet(visits: [Visit], forecasts: [Forecast], weather: Weather) -> Text {
+  var walk_order = Map<(Int, Int), Int>()
+  for visit in visits {
+    for at, stop in visit.stops { walk_order[(stop.point, visit.day)] = at + 1 }
+  }
+
+  var writer = csv.Writer.for_people(',', line_ending: :lf)
+  writer.write_row(header)
+  for point, forecast in forecasts {
+    for at, day in forecast.days {
+      date = weather.days[at].date
+      writer.write_row([
+        forecast.name,
+        "{date}",
+        day.morning.label,
+        day.evening.label,
+        if day.is_bare() { "yes" } else { "no" },
+        day.cover_cm.to_fixed(1),
+        if forecast.oldest_exposed(date) is some(formed) { "{formed}" } else { "" },
+        if walk_order.get((point, at)) is some(order) { "{order}" } else { "" },
+      ])
+    }
+  }
+
+  writer.take_text()
+}
