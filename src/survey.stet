@@ -71,13 +71,30 @@ fn gains_at(forecast: Forecast, is_walked: [Bool], survival: F64) -> List<F64> {
   gains
 }
 
-// By point, and then by day.
-fn gains_beside(visits: [Visit], forecasts: [Forecast], limits: Limits) -> List<List<F64>> {
-  walked = walked_days(forecasts, visits)
-  List.filled_by(
-    forecasts.size,
-    point => gains_at(forecasts[point], walked[point], limits.daily_survival()),
-  )
+// The walks planned so far, and what another would add, by point and then by day. A visit changes
+// only its own points' rows, so the rest are kept.
+type Ledger {
+  walked: List<List<Bool>>,
+  gains: List<List<F64>>,
+  survival: F64,
+  has_bare_point: List<Bool>,  // By day. It saves searching the winters.
+}
+
+fn Ledger.new(forecasts: [Forecast], survival: F64) -> Ledger {
+  walked = walked_days(forecasts, [])
+  gains =
+    List.filled_by(forecasts.size, point => gains_at(forecasts[point], walked[point], survival))
+  day_count = forecasts.first()?.days.size else 0
+  has_bare_point =
+    List.filled_by(day_count, day => forecasts.any(forecast => forecast.days[day].is_bare()))
+  Ledger { walked, gains, survival, has_bare_point }
+}
+
+fn Ledger.mark(edit self, visit: Visit, is_planned: Bool, forecasts: [Forecast]) {
+  for stop in visit.stops {
+    @walked[stop.point][visit.day] = is_planned
+    @gains[stop.point] = gains_at(forecasts[stop.point], @walked[stop.point], @survival)
+  }
 }
 
 fn best_visit_on(day: Size, gains: [List<F64>], forecasts: [Forecast], limits: Limits) -> Visit {
@@ -102,16 +119,15 @@ fn best_visit_on(day: Size, gains: [List<F64>], forecasts: [Forecast], limits: L
 
 // The visit that adds most on a free day, or none if none adds anything. The earlier day wins a
 // tie.
-fn best_visit(taken: [Visit], gains: [List<F64>], forecasts: [Forecast], limits: Limits) -> Visit? {
+fn best_visit(taken: [Visit], ledger: Ledger, forecasts: [Forecast], limits: Limits) -> Visit? {
   claim if result is some(visit) { is_allowed(visit, forecasts, limits) }
 
-  day_count = (try forecasts.first()).days.size
   var best: Visit? = none, most = 0.0
-  for day in limits.first_day..day_count {
+  for day in limits.first_day..ledger.has_bare_point.size {
     invariant if best is some(visit) { is_allowed(visit, forecasts, limits) }
 
-    if taken.any(visit => visit.day == day) { continue }
-    candidate = best_visit_on(day, gains, forecasts, limits)
+    if not ledger.has_bare_point[day] or taken.any(visit => visit.day == day) { continue }
+    candidate = best_visit_on(day, ledger.gains, forecasts, limits)
     if candidate.finds() > most {
       most = candidate.finds()
       best = candidate
@@ -123,7 +139,7 @@ fn best_visit(taken: [Visit], gains: [List<F64>], forecasts: [Forecast], limits:
 
 // The first visits were placed before the later ones were known. So this moves each visit to its
 // best day and points, given the others, until none is worth moving.
-fn improve(edit visits: List<Visit>, forecasts: [Forecast], limits: Limits) {
+fn improve(edit visits: List<Visit>, edit ledger: Ledger, forecasts: [Forecast], limits: Limits) {
   proved require every visit in visits { is_allowed(visit, forecasts, limits) }
   claim every visit in visits { is_allowed(visit, forecasts, limits) }
   claim visits.size == old visits.size
@@ -133,15 +149,17 @@ fn improve(edit visits: List<Visit>, forecasts: [Forecast], limits: Limits) {
     has_moved = false
     for at in 0..visits.size {
       current = visits.remove(at)
-      gains = gains_beside(visits, forecasts, limits)
-      worth = current.stops.sum(stop => gains[stop.point][current.day])
-      if best_visit(visits, gains, forecasts, limits) is some(best)
+      ledger.mark(current, false, forecasts)
+      worth = current.stops.sum(stop => ledger.gains[stop.point][current.day])
+      if best_visit(visits, ledger, forecasts, limits) is some(best)
           and best.finds() > worth * worth_moving {
         visits.insert(at, best)
         has_moved = true
       } else {
         visits.insert(at, current)
       }
+
+      ledger.mark(visits[at], true, forecasts)
     }
   }
 }
@@ -174,20 +192,20 @@ pub fn plan(forecasts: [Forecast], limits: Limits) -> List<Visit> {
   claim result.size <= limits.visits
   claim every visit in result { is_allowed(visit, forecasts, limits) }
 
-  var visits = List<Visit>()
+  var visits = List<Visit>(), ledger = Ledger(forecasts, limits.daily_survival())
   while visits.size < limits.visits {
     invariant visits.size <= limits.visits
     invariant every visit in visits { is_allowed(visit, forecasts, limits) }
 
-    gains = gains_beside(visits, forecasts, limits)
-    visits.push(best_visit(visits, gains, forecasts, limits) else break)
+    visit = best_visit(visits, ledger, forecasts, limits) else break
+    ledger.mark(visit, true, forecasts)
+    visits.push(visit)
   }
 
-  improve(edit visits, forecasts, limits)
-  walked = walked_days(forecasts, visits)
+  improve(edit visits, edit ledger, forecasts, limits)
   lying = List.filled_by(
     forecasts.size,
-    point => lying_finds(forecasts[point], walked[point], limits.daily_survival()),
+    point => lying_finds(forecasts[point], ledger.walked[point], ledger.survival),
   )
   visits
     .map(visit => ranked(visit, lying))
