@@ -158,6 +158,50 @@ test "an empty plan says why" with scenarios {
   })
 }
 
+test "the ends of every range can be run" with scenarios {
+  thickness = each("0.01", "500000")
+  option = each("--melt-factor 100 --half-life 0.1", "--melt-factor 1e-300 --half-life 36500")
+  with_tool(() => {
+    write_file("p.csv", "point,slope_deg,aspect_deg,shade,drift\nA,0,360,0,100\nB,90,0,1,0\n")
+    write_file(
+      "l.csv",
+      """
+        point,kind,formed,thickness_cm,density_kg_m3
+        A,snow,9999-12-28,{thickness},10
+        A,firn,1,{thickness},829.999
+        A,ice,1000001 BC,{thickness},917
+        B,ice,1000000 BP,{thickness},830
+        """,
+    )
+    write_file(
+      "w.csv",
+      """
+        date,temp_c,precip_mm,sunshine_h
+        9999-12-29,-90,900,0
+        9999-12-30,60,900,24
+        9999-12-31,60,0,24
+        """,
+    )
+    result = run_with("{option} --latitude=-90", 1_000_000_000)
+    expect (result.exit_code, result.stderr) == (0, "")
+    expect visit_dates(result).size > 0
+  })
+}
+
+const example_points: Str = embed "../example/points.csv"
+const example_layers: Str = embed "../example/layers.csv"
+const example_weather: Str = embed "../example/weather.csv"
+
+test "the README's example" with scenarios {
+  with_tool(() => {
+    write_file("p.csv", example_points)
+    write_file("l.csv", example_layers)
+    write_file("w.csv", example_weather)
+    expect visit_dates(run_with("--points-per-visit 3", 3))
+      == ["2027-07-29", "2027-08-29", "2027-09-18"]
+  })
+}
+
 test "a reader that goes away ends the tool with 141" with scenarios {
   with_tool(() => {
     process = start_command("p.csv l.csv w.csv --visits 2")

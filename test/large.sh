@@ -1,0 +1,43 @@
+#!/bin/sh
+# Runs 1,000 points through four years, and checks the plan against the weather file itself.
+set -eu
+
+awk 'BEGIN {
+  print "point,slope_deg,aspect_deg,shade,drift" > "points"
+  print "point,kind,formed,thickness_cm" > "layers"
+  for (p = 0; p < 1000; p++) {
+    print "P" p "," p % 35 "," p * 7 % 360 "," p % 10 / 10 "," 0.3 + p % 23 / 10 > "points"
+    for (k = 1; k <= 10; k++) print "P" p ",ice," k * 600 " BP,100" > "layers"
+  }
+
+  print "date,temp_c,precip_mm,sunshine_h" > "weather"
+  split("31 28 31 30 31 30 31 31 30 31 30 31", days_in)
+  for (year = 2025; year <= 2028; year++) for (month = 1; month <= 12; month++) {
+    for (day = 1; day <= days_in[month] + (year == 2028 && month == 2); day++) {
+      n++
+      temp = -3.5 + 9.5 * cos((n - 203) / 58.13) + 6 * sin(n * 0.7)
+      printf "%d-%02d-%02d,%.1f,%d,%d\n", year, month, day, temp, n % 3 ? 0 : 9, n % 12 > "weather"
+    }
+  }
+}'
+
+"$PROGRAM" points layers weather --visits 12 --points-per-visit 50 --csv > days
+
+awk -F, '
+  function refuse(reason) { print reason; failed = 1; exit 1 }
+  FNR == 1 { next }
+  FILENAME == "weather" { snows[$1] = $2 < 2 && $3 > 0; next }
+  { rows++ }
+  $8 != "" {
+    if (snows[$2] || $5 != "yes" || $6 != "0.0") refuse("sent to a covered point: " $0)
+    if (stops[$2]++ == 0) visits++
+    if (stops[$2] > 50) refuse("too many points on " $2)
+  }
+  END {
+    if (failed) exit 1
+    if (rows != 1461000 || visits != 12) refuse("got " rows " rows and " visits " visits")
+  }
+' weather days
+
+"$PROGRAM" points layers weather --visits 12 > report
+grep -q '^12 of 12 visits' report
