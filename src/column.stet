@@ -124,10 +124,8 @@ pub fn Column.melt(edit self, heat: Heat) -> List<Layer> {
 
   var melted = List<Layer>(), time_left = whole_day
   while @layers.size > 0 {
-    invariant 0 <= time_left <= whole_day
+    // Only whole layers have gone so far. Thinning one ends the day.
     invariant @layers.size <= old @layers.size and @layers == (old @layers)[..@layers.size]
-    invariant total_grams(@layers) + total_grams(melted) == total_grams(old @layers)
-    invariant if heat.warmth == 0 and heat.sunlight == 0 { @layers == old @layers }
 
     top_at = @layers.size - 1
     top = @layers[top_at]

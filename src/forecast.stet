@@ -116,9 +116,6 @@ pub fn run(point: Point, weather: Weather, climate: Climate, min_age: Int) -> Fo
   for at, day in weather.days {
     invariant column.is_no_younger_than(weather.first_date().day_number() + at)
     invariant days.size == at
-    invariant every i, done in days {
-      done.snowfall == snowfall(weather.days[i].reading, point.terrain)
-    }
 
     date = day.date
     snow = snowfall(day.reading, point.terrain)

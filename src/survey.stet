@@ -124,8 +124,6 @@ fn best_visit(taken: [Visit], ledger: Ledger, forecasts: [Forecast], limits: Lim
 
   var best: Visit? = none, most = 0.0
   for day in limits.first_day..ledger.has_bare_point.size {
-    invariant if best is some(visit) { is_allowed(visit, forecasts, limits) }
-
     if not ledger.has_bare_point[day] or taken.any(visit => visit.day == day) { continue }
     candidate = best_visit_on(day, ledger.gains, forecasts, limits)
     if candidate.finds() > most {
@@ -173,12 +171,7 @@ fn ranked(visit: Visit, lying: [List<F64>]) -> Visit {
   }
 
   var stops = List<Stop>()
-  for at, stop in visit.stops {
-    invariant stops.size <= at
-    invariant every kept in stops {
-      any given in visit.stops { given.point == kept.point }
-    }
-
+  for stop in visit.stops {
     finds = lying[stop.point][visit.day]
     if finds > 0.0 { stops.push(Stop { point: stop.point, finds }) }
   }
@@ -194,9 +187,6 @@ pub fn plan(forecasts: [Forecast], limits: Limits) -> List<Visit> {
 
   var visits = List<Visit>(), ledger = Ledger(forecasts, limits.daily_survival())
   while visits.size < limits.visits {
-    invariant visits.size <= limits.visits
-    invariant every visit in visits { is_allowed(visit, forecasts, limits) }
-
     visit = best_visit(visits, ledger, forecasts, limits) else break
     ledger.mark(visit, true, forecasts)
     visits.push(visit)

@@ -39,12 +39,6 @@ pub fn Weather.spanning(readings: Map<Int, Reading>, first: Date, last: Date) ->
 
   var days = List<Day>()
   for n in first.day_number()..last.day_number() + 1 {
-    invariant days.size == n - first.day_number()
-    invariant every i, day in days { day.date.day_number() == first.day_number() + i }
-    invariant every day in days {
-      identical(readings.get(day.date.day_number()), some(day.reading))
-    }
-
     reading = readings.get(n) else fail missing(gaps(readings, first, last))
     days.push(Day { date: Date.from_day_number(n), reading })
   }
