@@ -53,6 +53,10 @@ fn is_old_ice(layer: Layer, date: Date, min_age: Int) -> Bool {
 }
 
 fn surface_of(top: Layer?, date: Date, min_age: Int) -> Surface {
+  // Neither snow nor firn is ever taken for something to search, however old it is.
+  claim if top is some(cover) and cover.density < 830_000 { result is :snow | :firn }
+  claim (result is :ground) == (top is none)
+
   layer = top else return :ground
   match layer.kind() {
     :snow => :snow
