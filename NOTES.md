@@ -13,3 +13,17 @@
 4. We're never sent to a point that's under fresh snow.
 5. We're never given more visits than our allowance.
 6. A missing weather day is refused by its date, and never treated as cold.
+
+## Other rules
+- A point is only recommended if it's bare all day. Snow is taken to fall before the morning, so even a dusting that melts by evening rules that day out.
+- An exposure is dated to the day on which the cover melts away, so the first whole bare day is usually the next.
+- Only ice that's older than any before it at that point is listed as an exposure. The calendar shows the times that it's covered and bared again.
+- A visit or a walk that would save nothing isn't proposed, even if the allowance has room. There's at most one visit a day, and rain doesn't rule a day out.
+- Finds go on decaying under new snow.
+- Layers that are out of order are refused, and not sorted. They may share a date, and a bare year counts as its 1 January.
+- A point with no layers is refused, and so is a density that doesn't match its layer's kind.
+- Refrozen water takes the date of the layer that it fills. Rain runs off, and melts nothing.
+- A slope with no aspect takes direct sun as level ground does. Sunshine beyond the day's length counts as a whole day's.
+- A weather cell that's empty, `-`, `NA`, `N/A` or `NaN` makes its day missing, which only matters between the start and the end. An impossible value, such as -999, or a repeated date is refused anywhere in the file.
+- A column that looks like a misnamed optional one, such as `aspect`, is refused.
+- The calendar leaves out months with no visit and no old ice on top.
