@@ -22,7 +22,7 @@ pub fn parse_terrain(text: Str) -> Map<Text, Terrain> {
     if terrain.has(name) { fail row.refusal("the point {name} is listed twice") }
     terrain[name] = Terrain {
       slope_deg: row.number("slope_deg", 0.0, 90.0),
-      aspect_deg: if row.lacks("aspect_deg") { none } else { row.number("aspect_deg", 0.0, 360.0) },
+      aspect_deg: row.optional_number("aspect_deg", 0.0, 360.0),
       shade: row.number("shade", 0.0, 1.0),
       drift: row.number("drift", 0.0, 100.0),
     }

@@ -68,3 +68,8 @@ pub fn Row.number(self, column: Str, low: F64, high: F64) -> F64 {
   if written.replace("−", "-").to_float() is some(value) and low <= value <= high { return value }
   fail @misfit(column, "a number from {low} to {high}")
 }
+
+// Returns none if the cell lacks a value.
+pub fn Row.optional_number(self, column: Str, low: F64, high: F64) -> F64? {
+  if @lacks(column) { none } else { @number(column, low, high) }
+}

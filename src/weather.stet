@@ -66,16 +66,24 @@ fn missing(runs: [Gap]) -> BadInput {
   BadInput { message: "the weather is missing for {runs.map(gap => "{gap}").join(", ")}" }
 }
 
-const measures: [Str; 3] = ["temp_c", "precip_mm", "sunshine_h"]
-
 // The limits lie beyond any weather on record, and catch codes for "unknown", such as -999.
 fn parse_reading(row: Row) -> Reading? {
-  if measures.any(measure => row.lacks(measure)) { return none }
-  Reading {
-    temp_c: row.number("temp_c", -90.0, 60.0),
-    precip_mm: row.number("precip_mm", 0.0, 900.0),
-    sunshine_h: row.number("sunshine_h", 0.0, 24.0),
+  // Each value is checked, whatever its neighbours lack.
+  claim if succeeds {
+    (row.lacks("temp_c") or row.number("temp_c", -90.0, 60.0) succeeds)
+      and (row.lacks("precip_mm") or row.number("precip_mm", 0.0, 900.0) succeeds)
+      and (row.lacks("sunshine_h") or row.number("sunshine_h", 0.0, 24.0) succeeds)
   }
+
+  // Nothing stands in for a value that's lacking.
+  claim if succeeds {
+    (result is none) == (row.lacks("temp_c") or row.lacks("precip_mm") or row.lacks("sunshine_h"))
+  }
+
+  temp_c = row.optional_number("temp_c", -90.0, 60.0)
+  precip_mm = row.optional_number("precip_mm", 0.0, 900.0)
+  sunshine_h = row.optional_number("sunshine_h", 0.0, 24.0)
+  Reading { temp_c: try temp_c, precip_mm: try precip_mm, sunshine_h: try sunshine_h }
 }
 
 // Reads rows in any order. The span defaults to the file's earliest and latest dates.

@@ -26,13 +26,31 @@ test "a leap day can't be left out" {
 }
 
 test "a day that lacks a value is missing, even at the end" {
-  cells = each(",0,8", "5,,8", "5,0,", "NA,0,8", "5,-,8", ",,")
+  cells = each(",0,8", "5,,8", "5,0,", "NA,0,8", "n/a,0,8", "NaN,0,8", "5,-,8", ",,")
   expect refusal("{file_of([1])}2027-07-02,{cells}\n") == "the weather is missing for 2027-07-02"
 }
 
 test "a code for an unknown temperature isn't taken for cold" {
   expect refusal("{header}2027-07-02,-999,0,8\n")
     == "line 2: temp_c has to be a number from -90 to 60, but is \"-999\" on 2027-07-02"
+}
+
+test "an impossible value is refused outside the span, even beside a missing one" {
+  (cells, complaint) = each(
+    ("-999,,1", "temp_c has to be a number from -90 to 60, but is \"-999\""),
+    ("NA,-1,1", "precip_mm has to be a number from 0 to 900, but is \"-1\""),
+    ("5,-,25", "sunshine_h has to be a number from 0 to 24, but is \"25\""),
+    (",,cloudy", "sunshine_h has to be a number from 0 to 24, but is \"cloudy\""),
+    ("61,0,1", "temp_c has to be a number from -90 to 60, but is \"61\""),
+  )
+  expect refusal("{file_of([1])}2027-07-02,{cells}\n", end: july(1))
+    == "line 3: {complaint} on 2027-07-02"
+}
+
+test "a lacking value doesn't matter outside the span, but a repeated date does" {
+  expect refusal("{file_of([1])}2027-07-02,5,,1\n", end: july(1)) == "accepted"
+  expect refusal("{file_of([1])}2027-07-02,,,\n2027-07-02,5,0,1\n", end: july(1))
+    == "line 4: 2027-07-02 is listed twice"
 }
 
 test "a span that reaches past the file is refused" {
