@@ -14,7 +14,7 @@ import ./survey { Limits }
 import ./weather { Weather }
 
 type Years = Int where it >= 1, "has to be at least 1"
-type Points = Size where it >= 1, "has to be at least 1"
+type Points = Int where 1 <= it <= 1 << 56  // Of a Size, --help would say "at least 0".
 type HalfLife = F64 where 0.1 <= it <= 36_500.0, "has to be from 0.1 to 36500"
 type Latitude = F64 where -90.0 <= it <= 90.0, "has to be from -90 to 90"
 type Factor = F64 where 0.0 < it <= 100.0, "has to be above 0 and at most 100"

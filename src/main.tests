@@ -107,6 +107,20 @@ test "options are checked" with scenarios {
   with_tool(() => { expect run_with(option).exit_code == 2 })
 }
 
+test "--help gives the least value that each limit accepts" with scenarios {
+  (option, least) = each(("--visits", 0), ("--points-per-visit", 1))
+  with_tool(() => {
+    help = run_command("--help").stdout
+    expect help.lines().first_where(line => line.contains("{option} N")) is some(line)
+      and line.count("at least") == 1
+      and line.contains("(at least {least})")
+
+    files = if option == "--visits" { "p.csv l.csv w.csv" } else { "p.csv l.csv w.csv --visits=1" }
+    expect run_command("{files} {option}={least}").exit_code == 0
+    expect run_command("{files} {option}={least - 1}").exit_code == 2
+  })
+}
+
 test "options reach the prediction" with scenarios {
   with_tool(() => {
     expect not run_with("--min-age 500").stdout.contains("AD 1650")
