@@ -31,8 +31,11 @@ pub spec fn is_snow_free(forecasts: [Forecast], point: Int, day: Int) -> Bool {
 pub spec fn is_allowed(visit: Visit, forecasts: [Forecast], limits: Limits) -> Bool {
   visit.day >= limits.first_day
     and visit.stops.size <= limits.points_per_visit
+    and visit.stops.all_distinct(stop => stop.point)
     and every stop in visit.stops { is_snow_free(forecasts, stop.point, visit.day) }
 }
+
+spec fn are_on_separate_days(visits: [Visit]) -> Bool { visits.all_distinct(visit => visit.day) }
 
 // The share of finds that lasts from one day to the next.
 fn Limits.daily_survival(self) -> F64 { F64(0.5).pow(1.0 / @half_life_days) }
@@ -99,11 +102,15 @@ fn Ledger.mark(edit self, visit: Visit, is_planned: Bool, forecasts: [Forecast])
 
 fn best_visit_on(day: Size, gains: [List<F64>], forecasts: [Forecast], limits: Limits) -> Visit {
   proved require day >= limits.first_day
-  claim is_allowed(result, forecasts, limits)
+  claim result.day == day and is_allowed(result, forecasts, limits)
 
   var stops = List<Stop>()
   for point, forecast in forecasts {
-    invariant every stop in stops { is_snow_free(forecasts, stop.point, day) }
+    invariant every stop in stops {
+      stop.point < point and is_snow_free(forecasts, stop.point, day)
+    }
+
+    invariant stops.all_distinct(stop => stop.point)
 
     finds = gains[point][day]
     if finds > 0.0 and forecast.days[day].is_bare() { stops.push(Stop { point, finds }) }
@@ -121,6 +128,9 @@ fn best_visit_on(day: Size, gains: [List<F64>], forecasts: [Forecast], limits: L
 // tie.
 fn best_visit(taken: [Visit], ledger: Ledger, forecasts: [Forecast], limits: Limits) -> Visit? {
   claim if result is some(visit) { is_allowed(visit, forecasts, limits) }
+  claim if result is some(visit) {
+    every other in taken { other.day != visit.day }
+  }
 
   var best: Visit? = none, most = 0.0
   for day in limits.first_day..ledger.has_bare_point.size {
@@ -139,7 +149,9 @@ fn best_visit(taken: [Visit], ledger: Ledger, forecasts: [Forecast], limits: Lim
 // best day and points, given the others, until none is worth moving.
 fn improve(edit visits: List<Visit>, edit ledger: Ledger, forecasts: [Forecast], limits: Limits) {
   proved require every visit in visits { is_allowed(visit, forecasts, limits) }
+  proved require are_on_separate_days(visits)
   claim every visit in visits { is_allowed(visit, forecasts, limits) }
+  claim are_on_separate_days(visits)
   claim visits.size == old visits.size
 
   var has_moved = true
@@ -165,13 +177,20 @@ fn improve(edit visits: List<Visit>, edit ledger: Ledger, forecasts: [Forecast],
 // Gives each stop what it saves in the whole plan, drops those that save nothing, and puts the
 // richest first.
 fn ranked(visit: Visit, lying: [List<F64>]) -> Visit {
+  proved require visit.stops.all_distinct(stop => stop.point)
   claim result.day == visit.day and result.stops.size <= visit.stops.size
+  claim result.stops.all_distinct(stop => stop.point)
   claim every stop in result.stops {
     any given in visit.stops { given.point == stop.point }
   }
 
   var stops = List<Stop>()
-  for stop in visit.stops {
+  for at, stop in visit.stops {
+    invariant stops.all_distinct(kept => kept.point)
+    invariant every kept in stops {
+      any given in visit.stops[..at] { given.point == kept.point }
+    }
+
     finds = lying[stop.point][visit.day]
     if finds > 0.0 { stops.push(Stop { point: stop.point, finds }) }
   }
@@ -184,6 +203,10 @@ fn ranked(visit: Visit, lying: [List<F64>]) -> Visit {
 pub fn plan(forecasts: [Forecast], limits: Limits) -> List<Visit> {
   claim result.size <= limits.visits
   claim every visit in result { is_allowed(visit, forecasts, limits) }
+
+  // No day has two visits, and no visit is spent on walking nothing.
+  claim every at in 1..result.size { result[at - 1].day < result[at].day }
+  claim every visit in result { visit.stops.size > 0 }
 
   var visits = List<Visit>(), ledger = Ledger(forecasts, limits.daily_survival())
   while visits.size < limits.visits {
