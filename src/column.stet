@@ -110,22 +110,44 @@ fn Heat.melt_per_day(self, surface: Density) -> Grams {
   @warmth + @sunlight * absorbed_percent(surface) / 100
 }
 
+// Whether `after` is `before` with just `melted` taken off it, from the top down. A layer loses
+// something only if all those above it have gone.
+pub spec fn is_melted_from_top(before: [Layer], melted: [Layer], after: [Layer]) -> Bool {
+  untouched = before.size - melted.size
+  0 <= untouched <= after.size <= min(untouched + 1, before.size)
+    and after[..untouched] == before[..untouched]
+    and every at in untouched..before.size {
+      part = melted[before.size - 1 - at]
+      left = if at < after.size { after[at].grams } else { 0 }
+      part.formed == before[at].formed
+        and part.density == before[at].density
+        and part.grams + left == before[at].grams
+    }
+}
+
 // Melts for one day, from the top down. Returns what melted of each layer, in that order.
 pub fn Column.melt(edit self, heat: Heat) -> List<Layer> {
   // Whatever is still covered is untouched, and the top layer can only have thinned.
   claim @layers.size <= old @layers.size
   claim every i in 0..@layers.size - 1 { @layers[i] == (old @layers)[i] }
   claim every i, layer in @layers {
-    layer.formed == (old @layers)[i].formed and layer.grams <= (old @layers)[i].grams
+    layer.formed == (old @layers)[i].formed
+      and layer.density == (old @layers)[i].density
+      and layer.grams <= (old @layers)[i].grams
   }
 
+  claim is_melted_from_top(old @layers, result, @layers)
   claim total_grams(@layers) + total_grams(result) == total_grams(old @layers)
   claim if heat.warmth == 0 and heat.sunlight == 0 { @layers == old @layers }
+  claim if heat.warmth > 0 and old @layers.size > 0 { result.size > 0 }
 
   var melted = List<Layer>(), time_left = whole_day
   while @layers.size > 0 {
     // Only whole layers have gone so far. Thinning one ends the day.
     invariant @layers.size <= old @layers.size and @layers == (old @layers)[..@layers.size]
+    invariant melted.size == old @layers.size - @layers.size
+    invariant every i, layer in melted { layer == (old @layers)[old @layers.size - 1 - i] }
+    invariant if melted.is_empty() { time_left == whole_day }
 
     top_at = @layers.size - 1
     top = @layers[top_at]
