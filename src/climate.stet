@@ -31,12 +31,34 @@ fn grams_of(water_mm: F64) -> Grams {
 
 // The snow that stays on a point. Rain runs off.
 pub fn snowfall(reading: Reading, terrain: Terrain) -> Grams {
+  // Even a dusting of sleet counts, wherever any of it can stay.
+  claim if reading.precip_mm >= 0.001
+      and reading.temp_c <= 1.999
+      and terrain.drift >= 0.001
+      and terrain.slope_deg <= 59.999 {
+    result > 0
+  }
+
+  claim if reading.precip_mm == 0.0
+      or reading.temp_c >= 2.0
+      or terrain.drift == 0.0
+      or terrain.slope_deg >= 60.0 {
+    result == 0
+  }
+
+  // No more stays than the wind brings, and in a frost a gentle slope keeps it all, to the gram.
+  spec brought = 1000.0 * reading.precip_mm * terrain.drift
+  claim F64(result) <= brought + 1.001
+  claim if reading.temp_c <= 0.0 and terrain.slope_deg <= 35.0 { F64(result) >= brought - 0.001 }
+
   frozen_share = 1.0 - ramp(reading.temp_c, all_snow_c, all_rain_c)
   held_share = 1.0 - ramp(terrain.slope_deg, holds_all_snow_deg, holds_no_snow_deg)
   grams_of(reading.precip_mm * frozen_share * terrain.drift * held_share)
 }
 
 pub fn Climate.heat(self, day: Day, terrain: Terrain) -> Heat {
+  claim if day.reading.temp_c <= 0.0 { result.warmth == 0 and result.sunlight == 0 }
+
   temp_c = day.reading.temp_c
   if temp_c <= 0.0 { return Heat { warmth: 0, sunlight: 0 } }
 

@@ -9,7 +9,7 @@ pub data Terrain {
   aspect_deg: F64?,  // The compass bearing that the slope faces.
   shade: F64,        // The share of direct sunshine that's blocked.
   drift: F64,        // The wind leaves this many times the snow that falls.
-}
+} where 0.0 <= slope_deg <= 90.0, 0.0 <= shade <= 1.0, 0.0 <= drift <= 100.0
 
 pub data Point { name: Text, terrain: Terrain, column: Column }
 

@@ -5,6 +5,7 @@ import ./sheet { BadInput, Row }
 
 // The temperature is the day's mean.
 pub data Reading { temp_c: F64, precip_mm: F64, sunshine_h: F64 }
+  where -90.0 <= temp_c <= 60.0, 0.0 <= precip_mm <= 900.0, 0.0 <= sunshine_h <= 24.0
 
 pub data Day { date: Date, reading: Reading }
 
