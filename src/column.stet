@@ -76,19 +76,23 @@ pub fn Column.add_snow(edit self, formed: Formed, grams: Grams) {
 
 // Snow settles within weeks. Then it creeps, to firn in about a year and to ice in about five.
 fn packed_for_a_day(density: Density) -> Density {
-  claim result >= density
+  claim density <= result <= max(density, 450_000) + 200
 
   if kind_of(density) is :ice { return density }
   density + max((settled_snow - density) / settling_days, creep_per_day)
 }
 
+// A day's packing keeps a layer's date and water, and is far too slow to turn snow into ice.
+pub spec fn is_packed_from(layer: Layer, before: Layer) -> Bool {
+  layer.formed == before.formed
+    and layer.grams == before.grams
+    and before.density <= layer.density <= max(before.density, 450_000) + 200
+}
+
 // Packs every layer for one day.
 pub fn Column.pack(edit self) {
   claim @layers.size == old @layers.size
-  claim every i, layer in @layers {
-    layer.formed == (old @layers)[i].formed and layer.grams == (old @layers)[i].grams
-  }
-
+  claim every i, layer in @layers { is_packed_from(layer, (old @layers)[i]) }
   claim total_grams(@layers) == total_grams(old @layers)
 
   for edit layer in @layers { layer.density = packed_for_a_day(layer.density) }
@@ -171,7 +175,7 @@ pub fn Column.melt(edit self, heat: Heat) -> List<Layer> {
 // Freezes as much of the water as the layer's pores hold, and returns how much that was.
 fn Layer.soak(edit self, water: Grams) -> Grams {
   claim result <= water and @grams == old @grams + result
-  claim @formed == old @formed
+  claim @formed == old @formed and @density >= old @density
 
   room = @grams * (solid_ice - @density) / @density
   frozen = min(water, room)
@@ -186,11 +190,14 @@ fn Layer.soak(edit self, water: Grams) -> Grams {
 pub fn Column.refreeze(edit self, meltwater: Grams) -> Grams {
   claim @layers.size == old @layers.size
   claim every i, layer in @layers {
-    layer.formed == (old @layers)[i].formed and layer.grams >= (old @layers)[i].grams
+    layer.formed == (old @layers)[i].formed
+      and layer.grams >= (old @layers)[i].grams
+      and layer.density >= (old @layers)[i].density
   }
 
   claim total_grams(@layers) + result == total_grams(old @layers) + meltwater
   claim result <= meltwater
+  claim if meltwater == 0 { @layers == old @layers }
 
   var freezing: Grams = meltwater * refreezing_percent / 100
   draining = meltwater - freezing

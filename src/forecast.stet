@@ -1,7 +1,7 @@
 // Runs a point's layers through the weather, and records what lies on top each day.
 import time { Date }
 import ./climate { Climate, snowfall }
-import ./column { Column, Grams, Heat, Layer, total_grams }
+import ./column { Column, Grams, Heat, Layer, is_melted_from_top, is_packed_from, total_grams }
 import ./dating { Formed }
 import ./patch { Point }
 import ./weather { Weather }
@@ -23,6 +23,9 @@ pub type PointDay {
   pub readonly cover_cm: F64,
   // A score for the objects that came out of the ice. It only serves to compare points and days.
   pub readonly finds: F64,
+  // The layers themselves, from the bottom up. Only claims read them, so they take no memory.
+  pub readonly morning_layers: ProofOnly<List<Layer>>,
+  pub readonly evening_layers: ProofOnly<List<Layer>>,
 }
   claim if @snowfall > 0 { @morning is :snow }
 
@@ -43,6 +46,53 @@ pub data Forecast {
 // The oldest ice that has come to the surface by the end of that day.
 pub fn Forecast.oldest_exposed(self, date: Date) -> Formed? {
   @exposures.last_where(exposure => exposure.date <= date)?.formed
+}
+
+// The claims use this in place of `is_old_ice`, so that a slip there can't change both.
+pub spec fn counts_as_old_ice(layer: Layer, date: Date, min_age: Int) -> Bool {
+  layer.density >= 830_000 and layer.formed.age_on(date) >= min_age
+}
+
+pub spec fn is_on_top(surface: Surface, layers: [Layer], date: Date, min_age: Int) -> Bool {
+  top = layers.last() else return surface is :ground
+  match surface {
+    :snow => top.density < 550_000
+    :firn => 550_000 <= top.density < 830_000
+    :young_ice => top.density >= 830_000 and not counts_as_old_ice(top, date, min_age)
+    :old_ice => counts_as_old_ice(top, date, min_age)
+    :ground => false
+  }
+}
+
+// Whether the morning has all of last night's layers, and any snowfall on top of them.
+pub spec fn is_morning_after(night: [Layer], morning: [Layer], snow: Int, date: Date) -> Bool {
+  morning.size == night.size + (if snow > 0 { 1 } else { 0 })
+    and every at, layer in night { is_packed_from(morning[at], layer) }
+    and if snow > 0 {
+      fresh = morning[night.size]
+      fresh.grams == snow and fresh.density == 100_000 and fresh.formed.day == date.day_number()
+    }
+}
+
+// Whether the day only took layers off the top. What's still covered has lost nothing.
+pub spec fn is_evening_after(morning: [Layer], evening: [Layer]) -> Bool {
+  evening.size <= morning.size and every at, layer in evening {
+    layer.formed == morning[at].formed
+      and layer.density >= morning[at].density
+      and (at == evening.size - 1 or layer.grams >= morning[at].grams)
+  }
+}
+
+// Whether a day carries on from last night's layers, and names the ones that are really on top.
+pub spec fn PointDay.follows(self, night: [Layer], date: Date, min_age: Int) -> Bool {
+  is_morning_after(night, @morning_layers, @snowfall, date)
+    and is_evening_after(@morning_layers, @evening_layers)
+    and is_on_top(@morning, @morning_layers, date, min_age)
+    and is_on_top(@evening, @evening_layers, date, min_age)
+}
+
+pub spec fn layers_before(point: Point, days: [PointDay], at: Int) -> [Layer] {
+  if 0 < at <= days.size { days[at - 1].evening_layers } else { point.column.layers }
 }
 
 // Objects from earlier thaws lie on old ice when it first appears: as many as in this much of it.
@@ -78,12 +128,21 @@ fn cover_cm(layers: [Layer], date: Date, min_age: Int) -> F64 {
 // Older ice is rarer, so ice that's four times as old counts double.
 fn rarity(formed: Formed, date: Date) -> F64 { F64(formed.age_on(date)).sqrt() }
 
-data Turnover { morning_top: Layer?, melted: List<Layer>, runoff: Grams }
+data Turnover {
+  morning_top: Layer?,
+  morning_layers: ProofOnly<List<Layer>>,
+  melted: List<Layer>,
+  runoff: Grams,
+}
 
 fn pass_day(edit column: Column, date: Date, snow: Grams, heat: Heat) -> Turnover {
   proved require column.is_no_younger_than(date.day_number())
   claim column.is_no_younger_than(date.day_number())
   claim if snow > 0 { result.morning_top is some(top) and top.kind() is :snow }
+  claim result.morning_top == result.morning_layers.last()
+  claim is_morning_after(old column.layers, result.morning_layers, snow, date)
+  claim is_evening_after(result.morning_layers, column.layers)
+  claim if heat.warmth == 0 and heat.sunlight == 0 { column.layers == result.morning_layers }
 
   // A layer that's still covered at the end of the day has kept its place and lost nothing.
   claim every i in 0..min(column.layers.size - 1, old column.layers.size) {
@@ -96,9 +155,10 @@ fn pass_day(edit column: Column, date: Date, snow: Grams, heat: Heat) -> Turnove
   column.pack()
   column.add_snow(Formed.on(date), snow)
   morning_top: Layer? = column.layers.last()
+  spec morning_layers = column.layers
   melted = column.melt(heat)
   runoff = column.refreeze(melted.sum(layer => layer.grams))
-  Turnover { morning_top, melted, runoff }
+  Turnover { morning_top, morning_layers: proof_only(morning_layers), melted, runoff }
 }
 
 // Records the layer if it's older than any old ice so far, and returns the finds that lay on it.
@@ -106,6 +166,58 @@ fn note_exposure(edit exposures: List<Exposure>, layer: Layer, date: Date) -> F6
   if exposures.last() is some(oldest) and oldest.formed.day <= layer.formed.day { return 0.0 }
   exposures.push(Exposure { date, formed: layer.formed })
   if exposures.size == 1 { first_exposure_cm * rarity(layer.formed, date) } else { 0.0 }
+}
+
+// Returns the day's finds, and records any ice that's older than all before it.
+fn note_finds(
+  edit exposures: List<Exposure>,
+  melted: [Layer],
+  evening_top: Layer?,
+  date: Date,
+  min_age: Int,
+) -> F64 {
+  var finds = 0.0
+  for layer in melted {
+    if not is_old_ice(layer, date, min_age) { continue }
+    finds += note_exposure(edit exposures, layer, date)
+    finds += layer.thickness_cm() * rarity(layer.formed, date)
+  }
+
+  if evening_top is some(top) and is_old_ice(top, date, min_age) {
+    finds += note_exposure(edit exposures, top, date)
+  }
+
+  finds
+}
+
+fn record_day(
+  edit column: Column,
+  edit exposures: List<Exposure>,
+  date: Date,
+  snow: Grams,
+  heat: Heat,
+  min_age: Int,
+) -> PointDay {
+  proved require column.is_no_younger_than(date.day_number())
+  claim column.is_no_younger_than(date.day_number())
+  claim result.snowfall == snow and result.evening_layers == column.layers
+  claim result.follows(old column.layers, date, min_age)
+  claim total_grams(result.evening_layers) <= total_grams(old column.layers) + snow
+  claim if heat.warmth == 0 and heat.sunlight == 0 {
+    result.evening_layers == result.morning_layers
+  }
+
+  turnover = pass_day(edit column, date, snow, heat)
+  evening_top: Layer? = column.layers.last()
+  PointDay {
+    snowfall: snow,
+    morning: surface_of(turnover.morning_top, date, min_age),
+    evening: surface_of(evening_top, date, min_age),
+    cover_cm: cover_cm(column.layers, date, min_age),
+    finds: note_finds(edit exposures, turnover.melted, evening_top, date, min_age),
+    morning_layers: turnover.morning_layers,
+    evening_layers: proof_only(column.layers),
+  }
 }
 
 // Ice is old once it's `min_age` years old.
@@ -116,34 +228,30 @@ pub fn run(point: Point, weather: Weather, climate: Climate, min_age: Int) -> Fo
     day.snowfall == snowfall(weather.days[at].reading, point.terrain)
   }
 
+  // The days form one unbroken history, which begins with the layers that were measured.
+  claim every at, day in result.days {
+    day.follows(layers_before(point, result.days, at), weather.days[at].date, min_age)
+  }
+
+  // The point gains no more than falls on it, and loses nothing in a frost.
+  claim every at, day in result.days {
+    total_grams(day.evening_layers)
+      <= total_grams(layers_before(point, result.days, at)) + day.snowfall
+  }
+
+  claim every at, day in result.days {
+    if weather.days[at].reading.temp_c <= 0.0 { day.evening_layers == day.morning_layers }
+  }
+
   var column = copy point.column, days = List<PointDay>(), exposures = List<Exposure>()
   for at, day in weather.days {
     invariant column.is_no_younger_than(weather.first_date().day_number() + at)
     invariant days.size == at
+    invariant column.layers == layers_before(point, days, at)
 
-    date = day.date
     snow = snowfall(day.reading, point.terrain)
-    turnover = pass_day(edit column, date, snow, climate.heat(day, point.terrain))
-    evening_top = column.layers.last()
-
-    var finds = 0.0
-    for layer in turnover.melted {
-      if not is_old_ice(layer, date, min_age) { continue }
-      finds += note_exposure(edit exposures, layer, date)
-      finds += layer.thickness_cm() * rarity(layer.formed, date)
-    }
-
-    if evening_top is some(top) and is_old_ice(top, date, min_age) {
-      finds += note_exposure(edit exposures, top, date)
-    }
-
-    days.push(PointDay {
-      snowfall: snow,
-      morning: surface_of(turnover.morning_top, date, min_age),
-      evening: surface_of(evening_top, date, min_age),
-      cover_cm: cover_cm(column.layers, date, min_age),
-      finds,
-    })
+    heat = climate.heat(day, point.terrain)
+    days.push(record_day(edit column, edit exposures, day.date, snow, heat, min_age))
   }
 
   has_old_ice_left = column.layers.any(layer => is_old_ice(layer, weather.last_date(), min_age))
