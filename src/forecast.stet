@@ -220,6 +220,41 @@ fn record_day(
   }
 }
 
+// Whether snow that settled on the day `fell` has met only frost before the day `at`. After four
+// years of that, it's on its way to being ice.
+pub spec fn is_unthawed(days: [PointDay], weather: Weather, fell: Int, at: Int) -> Bool {
+  0 <= fell <= at < min(days.size, weather.days.size)
+    and at - fell <= 4 * 366
+    and days[fell].snowfall > 0
+    and every between in fell..at { weather.days[between].reading.temp_c <= 0.0 }
+}
+
+proof fn unthawed_snow_is_on_top(
+  point: Point,
+  days: [PointDay],
+  weather: Weather,
+  min_age: Int,
+  fell: Int,
+  at: Int,
+) {
+  require days.size == weather.days.size, is_unthawed(days, weather, fell, at)
+  require every i, day in days {
+    day.follows(layers_before(point, days, i), weather.days[i].date, min_age)
+  }
+
+  require every i, day in days {
+    if weather.days[i].reading.temp_c <= 0.0 { day.evening_layers == day.morning_layers }
+  }
+
+  claim days[at].morning_layers.last() is some(top) and top.density <= 450_000 + 200 * (at - fell)
+  claim days[at].morning is :snow | :firn
+  decreases at - fell
+
+  if fell < at {
+    unthawed_snow_is_on_top(point, days, weather, min_age, fell, at - 1)
+  }
+}
+
 // Ice is old once it's `min_age` years old.
 pub fn run(point: Point, weather: Weather, climate: Climate, min_age: Int) -> Forecast {
   require point.column.is_no_younger_than(weather.first_date().day_number())
@@ -243,6 +278,13 @@ pub fn run(point: Point, weather: Weather, climate: Climate, min_age: Int) -> Fo
     if weather.days[at].reading.temp_c <= 0.0 { day.evening_layers == day.morning_layers }
   }
 
+  // Snow from an earlier day still covers the point, until there's been a thaw.
+  claim every at, day in result.days {
+    every fell in 0..at + 1 {
+      if is_unthawed(result.days, weather, fell, at) { day.morning is :snow | :firn }
+    }
+  }
+
   var column = copy point.column, days = List<PointDay>(), exposures = List<Exposure>()
   for at, day in weather.days {
     invariant column.is_no_younger_than(weather.first_date().day_number() + at)
@@ -252,6 +294,14 @@ pub fn run(point: Point, weather: Weather, climate: Climate, min_age: Int) -> Fo
     snow = snowfall(day.reading, point.terrain)
     heat = climate.heat(day, point.terrain)
     days.push(record_day(edit column, edit exposures, day.date, snow, heat, min_age))
+  }
+
+  prove every at, day in days {
+    every fell in 0..at + 1 {
+      if is_unthawed(days, weather, fell, at) { day.morning is :snow | :firn }
+    }
+  } by {
+    unthawed_snow_is_on_top(point, days, weather, min_age, fell, at)
   }
 
   has_old_ice_left = column.layers.any(layer => is_old_ice(layer, weather.last_date(), min_age))

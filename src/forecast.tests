@@ -26,6 +26,12 @@ test "fresh snow covers bare ice until it has melted" {
   expect forecast.days[1].finds == 0.0 and forecast.days[2].finds == 0.0
 }
 
+test "a dusting covers bare ice through years of frost" {
+  forecast = forecast_of(["ice,1650,100"], [Sky.snow] + List.filled(3000, Sky.frost))
+  expect forecast.days.all(day => not day.is_bare())
+  expect forecast.days[3000].morning == :young_ice
+}
+
 test "snow that melts on the day it falls still spoils that day" {
   day = forecast_of(["ice,1650,100"], [:sleet]).days[0]
   expect (day.morning, day.evening, day.is_bare()) == (:snow, :old_ice, false)
