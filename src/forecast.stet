@@ -28,6 +28,7 @@ pub type PointDay {
   pub readonly evening_layers: ProofOnly<List<Layer>>,
 }
   claim if @snowfall > 0 { @morning is :snow }
+  claim @finds >= 0.0
 
 // Whether old ice, or the ground that it has left, can be searched all day.
 pub fn PointDay.is_bare(self) -> Bool { not @morning.is_cover and not @evening.is_cover }
@@ -95,6 +96,68 @@ pub spec fn layers_before(point: Point, days: [PointDay], at: Int) -> [Layer] {
   if 0 < at <= days.size { days[at - 1].evening_layers } else { point.column.layers }
 }
 
+// The layers that had nothing over them at some time of the day: those that had gone by the
+// evening, and the one that was left on top, both before and after water refroze in it.
+pub spec fn uncovered(morning: [Layer], evening: [Layer]) -> [Layer] {
+  top = max(evening.size - 1, 0)
+  morning[min(top, morning.size)..] + evening[top..]
+}
+
+// Whether one of the layers is old ice from that time.
+pub spec fn has_old_ice(layers: [Layer], formed: Formed, date: Date, min_age: Int) -> Bool {
+  any layer in layers {
+    layer.formed == formed and counts_as_old_ice(layer, date, min_age)
+  }
+}
+
+// Whether there are finds only if old ice was uncovered, and whether all such ice is listed.
+pub spec fn PointDay.is_accounted_for(
+  self,
+  exposures: [Exposure],
+  date: Date,
+  min_age: Int,
+) -> Bool {
+  layers = uncovered(@morning_layers, @evening_layers)
+  (@finds == 0.0 or any layer in layers { counts_as_old_ice(layer, date, min_age) })
+    and every layer in layers {
+      if counts_as_old_ice(layer, date, min_age) { is_listed(exposures, layer.formed, date) }
+    }
+}
+
+// Whether ice at least that old is listed as exposed by that date.
+pub spec fn is_listed(exposures: [Exposure], formed: Formed, date: Date) -> Bool {
+  any exposure in exposures {
+    exposure.date.day_number() <= date.day_number() and exposure.formed.day <= formed.day
+  }
+}
+
+pub spec fn has_happened(
+  exposure: Exposure,
+  days: [PointDay],
+  weather: Weather,
+  min_age: Int,
+) -> Bool {
+  at = exposure.date.day_number() - weather.first_date().day_number()
+  0 <= at < days.size
+    and has_old_ice(
+      uncovered(days[at].morning_layers, days[at].evening_layers),
+      exposure.formed,
+      exposure.date,
+      min_age,
+    )
+}
+
+pub spec fn get_older(exposures: [Exposure]) -> Bool {
+  every at in 1..exposures.size {
+    exposures[at - 1].date.day_number() <= exposures[at].date.day_number()
+      and exposures[at - 1].formed.day > exposures[at].formed.day
+  }
+}
+
+spec fn end_by(exposures: [Exposure], day: Int) -> Bool {
+  every exposure in exposures { exposure.date.day_number() <= day }
+}
+
 // Objects from earlier thaws lie on old ice when it first appears: as many as in this much of it.
 const first_exposure_cm = 10.0
 
@@ -126,7 +189,17 @@ fn cover_cm(layers: [Layer], date: Date, min_age: Int) -> F64 {
 }
 
 // Older ice is rarer, so ice that's four times as old counts double.
-fn rarity(formed: Formed, date: Date) -> F64 { F64(formed.age_on(date)).sqrt() }
+fn rarity(formed: Formed, date: Date) -> F64 {
+  claim if formed.age_on(date) >= 1 { 0.9 <= result <= 2000.0 }
+
+  F64(formed.age_on(date)).sqrt()
+}
+
+fn finds_in(melted: Layer, date: Date) -> F64 {
+  claim if melted.formed.age_on(date) >= 1 { result > 0.0 }
+
+  melted.thickness_cm() * rarity(melted.formed, date)
+}
 
 data Turnover {
   morning_top: Layer?,
@@ -143,6 +216,24 @@ fn pass_day(edit column: Column, date: Date, snow: Grams, heat: Heat) -> Turnove
   claim is_morning_after(old column.layers, result.morning_layers, snow, date)
   claim is_evening_after(result.morning_layers, column.layers)
   claim if heat.warmth == 0 and heat.sunlight == 0 { column.layers == result.morning_layers }
+
+  // Only what was uncovered has melted, and no old ice has gone without being counted as melted.
+  claim every part in result.melted {
+    any layer in uncovered(result.morning_layers, column.layers) {
+      layer.formed == part.formed and layer.density == part.density
+    }
+  }
+
+  claim every at in column.layers.size..result.morning_layers.size {
+    result.melted.has(result.morning_layers[at])
+  }
+
+  claim if column.layers != result.morning_layers {
+    result.morning_top is some(top)
+      and result.melted.first() is some(part)
+      and part.formed == top.formed
+      and part.density == top.density
+  }
 
   // A layer that's still covered at the end of the day has kept its place and lost nothing.
   claim every i in 0..min(column.layers.size - 1, old column.layers.size) {
@@ -163,6 +254,14 @@ fn pass_day(edit column: Column, date: Date, snow: Grams, heat: Heat) -> Turnove
 
 // Records the layer if it's older than any old ice so far, and returns the finds that lay on it.
 fn note_exposure(edit exposures: List<Exposure>, layer: Layer, date: Date) -> F64 {
+  proved require layer.formed.age_on(date) >= 1
+  proved require get_older(exposures), end_by(exposures, date.day_number())
+  claim get_older(exposures) and end_by(exposures, date.day_number())
+  claim exposures == old exposures
+    or exposures == old exposures + [Exposure { date, formed: layer.formed }]
+  claim is_listed(exposures, layer.formed, date)
+  claim result >= 0.0
+
   if exposures.last() is some(oldest) and oldest.formed.day <= layer.formed.day { return 0.0 }
   exposures.push(Exposure { date, formed: layer.formed })
   if exposures.size == 1 { first_exposure_cm * rarity(layer.formed, date) } else { 0.0 }
@@ -176,11 +275,52 @@ fn note_finds(
   date: Date,
   min_age: Int,
 ) -> F64 {
+  proved require min_age >= 1
+  proved require get_older(exposures), end_by(exposures, date.day_number())
+  claim get_older(exposures) and end_by(exposures, date.day_number())
+  claim (old exposures).is_prefix_of(exposures)
+  claim every at in old exposures.size..exposures.size {
+    exposures[at].date == date
+      and (has_old_ice(melted, exposures[at].formed, date, min_age)
+        or evening_top is some(top)
+          and top.formed == exposures[at].formed
+          and counts_as_old_ice(top, date, min_age))
+  }
+
+  claim every layer in melted {
+    if counts_as_old_ice(layer, date, min_age) {
+      result > 0.0 and is_listed(exposures, layer.formed, date)
+    }
+  }
+
+  claim if evening_top is some(top) and counts_as_old_ice(top, date, min_age) {
+    is_listed(exposures, top.formed, date)
+  } else {
+    result == 0.0 or any layer in melted { counts_as_old_ice(layer, date, min_age) }
+  }
+
+  claim result >= 0.0
+
   var finds = 0.0
-  for layer in melted {
+  for done, layer in melted {
+    invariant finds >= 0.0
+    invariant get_older(exposures) and end_by(exposures, date.day_number())
+    invariant (old exposures).is_prefix_of(exposures)
+    invariant every at in old exposures.size..exposures.size {
+      exposures[at].date == date and has_old_ice(melted, exposures[at].formed, date, min_age)
+    }
+
+    invariant every at in 0..done {
+      if counts_as_old_ice(melted[at], date, min_age) {
+        finds > 0.0 and is_listed(exposures, melted[at].formed, date)
+      }
+    }
+
+    invariant finds == 0.0 or any part in melted { counts_as_old_ice(part, date, min_age) }
+
     if not is_old_ice(layer, date, min_age) { continue }
     finds += note_exposure(edit exposures, layer, date)
-    finds += layer.thickness_cm() * rarity(layer.formed, date)
+    finds += finds_in(layer, date)
   }
 
   if evening_top is some(top) and is_old_ice(top, date, min_age) {
@@ -198,6 +338,8 @@ fn record_day(
   heat: Heat,
   min_age: Int,
 ) -> PointDay {
+  proved require min_age >= 1
+  proved require get_older(exposures), end_by(exposures, date.day_number())
   proved require column.is_no_younger_than(date.day_number())
   claim column.is_no_younger_than(date.day_number())
   claim result.snowfall == snow and result.evening_layers == column.layers
@@ -205,6 +347,23 @@ fn record_day(
   claim total_grams(result.evening_layers) <= total_grams(old column.layers) + snow
   claim if heat.warmth == 0 and heat.sunlight == 0 {
     result.evening_layers == result.morning_layers
+  }
+
+  claim get_older(exposures) and end_by(exposures, date.day_number())
+  claim (old exposures).is_prefix_of(exposures)
+  claim every at in old exposures.size..exposures.size {
+    exposures[at].date == date
+      and has_old_ice(
+        uncovered(result.morning_layers, result.evening_layers),
+        exposures[at].formed,
+        date,
+        min_age,
+      )
+  }
+
+  claim result.is_accounted_for(exposures, date, min_age)
+  claim if result.morning is :old_ice and result.evening_layers != result.morning_layers {
+    result.finds > 0.0
   }
 
   turnover = pass_day(edit column, date, snow, heat)
@@ -258,6 +417,7 @@ proof fn unthawed_snow_is_on_top(
 // Ice is old once it's `min_age` years old.
 pub fn run(point: Point, weather: Weather, climate: Climate, min_age: Int) -> Forecast {
   require point.column.is_no_younger_than(weather.first_date().day_number())
+  proved require min_age >= 1
   claim result.days.size == weather.days.size
   claim every at, day in result.days {
     day.snowfall == snowfall(weather.days[at].reading, point.terrain)
@@ -285,11 +445,28 @@ pub fn run(point: Point, weather: Weather, climate: Climate, min_age: Int) -> Fo
     }
   }
 
+  // Each exposure is of old ice that was uncovered on its date, and is older than those before it.
+  claim every exposure in result.exposures { has_happened(exposure, result.days, weather, min_age) }
+  claim get_older(result.exposures)
+  claim every at, day in result.days {
+    day.is_accounted_for(result.exposures, weather.days[at].date, min_age)
+  }
+
+  // Old ice that's on top in the morning can't melt without giving finds.
+  claim every day in result.days {
+    if day.morning is :old_ice and day.evening_layers != day.morning_layers { day.finds > 0.0 }
+  }
+
   var column = copy point.column, days = List<PointDay>(), exposures = List<Exposure>()
   for at, day in weather.days {
     invariant column.is_no_younger_than(weather.first_date().day_number() + at)
     invariant days.size == at
     invariant column.layers == layers_before(point, days, at)
+    invariant get_older(exposures) and end_by(exposures, weather.first_date().day_number() + at)
+    invariant every exposure in exposures { has_happened(exposure, days, weather, min_age) }
+    invariant every i, past in days {
+      past.is_accounted_for(exposures, weather.days[i].date, min_age)
+    }
 
     snow = snowfall(day.reading, point.terrain)
     heat = climate.heat(day, point.terrain)
