@@ -4,6 +4,8 @@
 // saves what's lying there. The plan tries to save as much as it can.
 import ./forecast { Forecast }
 
+part proofs/survey
+
 // Days are positions in the weather, and points are positions in the forecasts.
 pub data Limits { visits: Size, points_per_visit: Size, first_day: Size, half_life_days: F64 }
 
@@ -14,7 +16,11 @@ pub data Stop { point: Size, finds: F64 }
 
 pub data Visit { day: Size, stops: List<Stop> }
 
-pub fn Visit.finds(self) -> F64 { @stops.sum(stop => stop.finds) }
+pub fn Visit.finds(self) -> F64 {
+  claim if every stop in @stops { stop.finds > 0.0 } { (result > 0.0) == (@stops.size > 0) }
+
+  @stops.sum(stop => stop.finds)
+}
 
 pub fn emerged_finds(forecasts: [Forecast]) -> F64 {
   forecasts.sum(forecast => forecast.days.sum(day => day.finds))
@@ -37,23 +43,72 @@ pub spec fn is_allowed(visit: Visit, forecasts: [Forecast], limits: Limits) -> B
 
 spec fn are_on_separate_days(visits: [Visit]) -> Bool { visits.all_distinct(visit => visit.day) }
 
+// Whether finds come out at that point on a day when it can be searched.
+pub spec fn is_worth_walking(forecasts: [Forecast], point: Int, day: Int) -> Bool {
+  is_snow_free(forecasts, point, day) and forecasts[point].days[day].finds > 0.0
+}
+
+pub spec fn cover_the_same_days(forecasts: [Forecast]) -> Bool {
+  every forecast in forecasts { forecast.days.size == forecasts[0].days.size }
+}
+
 // The share of finds that lasts from one day to the next.
-fn Limits.daily_survival(self) -> F64 { F64(0.5).pow(1.0 / @half_life_days) }
+type Survival = F64 where 0.0 < it <= 1.0
+
+fn Limits.daily_survival(self) -> Survival { F64(0.5).pow(1.0 / @half_life_days) }
+
+pub spec fn is_planned(visits: [Visit], point: Int, day: Int) -> Bool {
+  any visit in visits {
+    visit.day == day and any stop in visit.stops { stop.point == point }
+  }
+}
+
+pub spec fn shows_walks(walked: [List<Bool>], forecasts: [Forecast], visits: [Visit]) -> Bool {
+  walked.size == forecasts.size and every point, row in walked {
+    row.size == forecasts[point].days.size
+      and every day, is_walked in row { is_walked == is_planned(visits, point, day) }
+  }
+}
 
 // For each point, whether it's walked on each day.
 pub fn walked_days(forecasts: [Forecast], visits: [Visit]) -> List<List<Bool>> {
+  claim shows_walks(result, forecasts, visits)
+
   var walked = forecasts.map(forecast => List.filled(forecast.days.size, false))
-  for visit in visits {
-    for stop in visit.stops { walked[stop.point][visit.day] = true }
+  for done, visit in visits {
+    invariant shows_walks(walked, forecasts, visits[..done])
+
+    for at, stop in visit.stops {
+      invariant walked.size == forecasts.size
+      invariant every point, row in walked {
+        row.size == forecasts[point].days.size and every day, is_walked in row {
+          is_walked
+            == (is_planned(visits[..done], point, day)
+              or day == visit.day and any i in 0..at { visit.stops[i].point == point })
+        }
+      }
+
+      walked[stop.point][visit.day] = true
+    }
   }
 
   walked
 }
 
 // The finds that are lying at a point on each day, before it's walked.
-fn lying_finds(forecast: Forecast, is_walked: [Bool], survival: F64) -> List<F64> {
+fn lying_finds(forecast: Forecast, is_walked: [Bool], survival: Survival) -> List<F64> {
+  claim result.size == forecast.days.size
+  claim every day, finds in result {
+    identical(finds, lying_on(forecast, is_walked, survival, day))
+  }
+
   var lying = List.filled(forecast.days.size, 0.0), pile = 0.0
   for at, day in forecast.days {
+    invariant identical(pile, left_for(forecast, is_walked, survival, at))
+    invariant every past in 0..at {
+      identical(lying[past], lying_on(forecast, is_walked, survival, past))
+    }
+
     pile = pile * survival + day.finds
     lying[at] = pile
     if is_walked[at] { pile = 0.0 }
@@ -64,9 +119,31 @@ fn lying_finds(forecast: Forecast, is_walked: [Bool], survival: F64) -> List<F64
 
 // What one more walk would add on each day: what's lying there, less what the next walk would have
 // saved of it anyway.
-fn gains_at(forecast: Forecast, is_walked: [Bool], survival: F64) -> List<F64> {
+fn gains_at(forecast: Forecast, is_walked: [Bool], survival: Survival) -> List<F64> {
+  claim are_gains(result, forecast, is_walked, survival)
+  claim if every walk in is_walked { not walk } {
+    every day, gain in result {
+      if forecast.days[day].finds > 0.0 { gain > 0.0 }
+    }
+  }
+
   var gains = lying_finds(forecast, is_walked, survival), saved_later = 0.0
   for at in reverse 0..gains.size {
+    invariant 0.0 <= saved_later <= 1.0 and gains.size == forecast.days.size
+    invariant every day in 0..at {
+      identical(gains[day], lying_on(forecast, is_walked, survival, day))
+    }
+
+    invariant every day in at..gains.size {
+      if gains[day] > 0.0 { lying_on(forecast, is_walked, survival, day) > 0.0 }
+    }
+
+    invariant if every walk in is_walked { not walk } {
+      saved_later == 0.0 and every day in at..gains.size {
+        if forecast.days[day].finds > 0.0 { gains[day] > 0.0 }
+      }
+    }
+
     saved_later = if is_walked[at] { 1.0 } else { saved_later * survival }
     gains[at] *= 1.0 - saved_later
   }
@@ -79,11 +156,23 @@ fn gains_at(forecast: Forecast, is_walked: [Bool], survival: F64) -> List<F64> {
 type Ledger {
   walked: List<List<Bool>>,
   gains: List<List<F64>>,
-  survival: F64,
+  survival: Survival,
   has_bare_point: List<Bool>,  // By day. It saves searching the winters.
 }
 
-fn Ledger.new(forecasts: [Forecast], survival: F64) -> Ledger {
+fn Ledger.new(forecasts: [Forecast], survival: Survival) -> Ledger {
+  proved require cover_the_same_days(forecasts)
+  claim shows_walks(result.walked, forecasts, []) and result.has_true_gains(forecasts)
+  claim every point, forecast in forecasts {
+    every day in 0..forecast.days.size {
+      if is_worth_walking(forecasts, point, day) {
+        day < result.has_bare_point.size
+          and result.has_bare_point[day]
+          and result.gains[point][day] > 0.0
+      }
+    }
+  }
+
   walked = walked_days(forecasts, [])
   gains =
     List.filled_by(forecasts.size, point => gains_at(forecasts[point], walked[point], survival))
@@ -93,9 +182,16 @@ fn Ledger.new(forecasts: [Forecast], survival: F64) -> Ledger {
   Ledger { walked, gains, survival, has_bare_point }
 }
 
-fn Ledger.mark(edit self, visit: Visit, is_planned: Bool, forecasts: [Forecast]) {
-  for stop in visit.stops {
-    @walked[stop.point][visit.day] = is_planned
+fn Ledger.mark(edit self, visit: Visit, is_walked: Bool, forecasts: [Forecast]) {
+  proved require @has_true_gains(forecasts)
+  claim @has_true_gains(forecasts) and identical(@survival, old @survival)
+  claim is_marked(old @walked, @walked, visit.day, visit.stops, is_walked)
+
+  for at, stop in visit.stops {
+    invariant @has_true_gains(forecasts)
+    invariant is_marked(old @walked, @walked, visit.day, visit.stops[..at], is_walked)
+
+    @walked[stop.point][visit.day] = is_walked
     @gains[stop.point] = gains_at(forecasts[stop.point], @walked[stop.point], @survival)
   }
 }
@@ -103,6 +199,11 @@ fn Ledger.mark(edit self, visit: Visit, is_planned: Bool, forecasts: [Forecast])
 fn best_visit_on(day: Size, gains: [List<F64>], forecasts: [Forecast], limits: Limits) -> Visit {
   proved require day >= limits.first_day
   claim result.day == day and is_allowed(result, forecasts, limits)
+  claim every stop in result.stops { stop.finds > 0.0 and gains[stop.point][day] > 0.0 }
+  claim if limits.points_per_visit > 0
+      and any point in 0..forecasts.size { adds_finds(gains, forecasts, point, day) } {
+    result.stops.size > 0
+  }
 
   var stops = List<Stop>()
   for point, forecast in forecasts {
@@ -111,6 +212,9 @@ fn best_visit_on(day: Size, gains: [List<F64>], forecasts: [Forecast], limits: L
     }
 
     invariant stops.all_distinct(stop => stop.point)
+    invariant every stop in stops { stop.finds > 0.0 and gains[stop.point][day] > 0.0 }
+    invariant stops.size > 0
+      or every past in 0..point { not adds_finds(gains, forecasts, past, day) }
 
     finds = gains[point][day]
     if finds > 0.0 and forecast.days[day].is_bare() { stops.push(Stop { point, finds }) }
@@ -132,8 +236,21 @@ fn best_visit(taken: [Visit], ledger: Ledger, forecasts: [Forecast], limits: Lim
     every other in taken { other.day != visit.day }
   }
 
+  claim if result is some(visit) {
+    visit.stops.size > 0 and ledger.gains[visit.stops[0].point][visit.day] > 0.0
+  }
+
+  claim if result is none and taken.is_empty() and limits.points_per_visit > 0 {
+    every day in limits.first_day..ledger.has_bare_point.size {
+      not ledger.has_bare_point[day]
+        or every point in 0..forecasts.size { not adds_finds(ledger.gains, forecasts, point, day) }
+    }
+  }
+
   var best: Visit? = none, most = 0.0
   for day in limits.first_day..ledger.has_bare_point.size {
+    invariant most >= 0.0 and (best is not none or most == 0.0)
+
     if not ledger.has_bare_point[day] or taken.any(visit => visit.day == day) { continue }
     candidate = best_visit_on(day, ledger.gains, forecasts, limits)
     if candidate.finds() > most {
@@ -149,27 +266,38 @@ fn best_visit(taken: [Visit], ledger: Ledger, forecasts: [Forecast], limits: Lim
 // best day and points, given the others, until none is worth moving.
 fn improve(edit visits: List<Visit>, edit ledger: Ledger, forecasts: [Forecast], limits: Limits) {
   proved require every visit in visits { is_allowed(visit, forecasts, limits) }
-  proved require are_on_separate_days(visits)
+  proved require are_on_separate_days(visits), ledger.tracks(visits, forecasts)
   claim every visit in visits { is_allowed(visit, forecasts, limits) }
   claim are_on_separate_days(visits)
   claim visits.size == old visits.size
+  claim ledger.tracks(visits, forecasts)
 
   var has_moved = true
   while has_moved {
+    invariant ledger.tracks(visits, forecasts)
+
     has_moved = false
     for at in 0..visits.size {
+      invariant ledger.tracks(visits, forecasts)
+      invariant are_on_separate_days(visits)
+
+      spec walks = ledger.walked
       current = visits.remove(at)
       ledger.mark(current, false, forecasts)
+      prove shows_walks(ledger.walked, forecasts, visits)
+      spec others = ledger
       worth = current.stops.sum(stop => ledger.gains[stop.point][current.day])
       if best_visit(visits, ledger, forecasts, limits) is some(best)
           and best.finds() > worth * worth_moving {
         visits.insert(at, best)
+        ledger.mark(best, true, forecasts)
+        proof a_gainful_visit_saves_finds(others, ledger, best, forecasts)
         has_moved = true
       } else {
         visits.insert(at, current)
+        ledger.mark(current, true, forecasts)
+        proof visits_decide_the_walks(walks, ledger.walked, forecasts, visits)
       }
-
-      ledger.mark(visits[at], true, forecasts)
     }
   }
 }
@@ -183,6 +311,8 @@ fn ranked(visit: Visit, lying: [List<F64>]) -> Visit {
   claim every stop in result.stops {
     any given in visit.stops { given.point == stop.point }
   }
+
+  claim if any stop in visit.stops { lying[stop.point][visit.day] > 0.0 } { result.stops.size > 0 }
 
   var stops = List<Stop>()
   for at, stop in visit.stops {
@@ -199,8 +329,9 @@ fn ranked(visit: Visit, lying: [List<F64>]) -> Visit {
   Visit { day: visit.day, stops }
 }
 
-// Returns the visits in date order. All the forecasts have to cover the same days.
+// Returns the visits in date order.
 pub fn plan(forecasts: [Forecast], limits: Limits) -> List<Visit> {
+  proved require cover_the_same_days(forecasts)
   claim result.size <= limits.visits
   claim every visit in result { is_allowed(visit, forecasts, limits) }
 
@@ -208,10 +339,25 @@ pub fn plan(forecasts: [Forecast], limits: Limits) -> List<Visit> {
   claim every at in 1..result.size { result[at - 1].day < result[at].day }
   claim every visit in result { visit.stops.size > 0 }
 
+  // The team is sent out if there's anything to pick up.
+  claim if limits.visits > 0 and limits.points_per_visit > 0 and result.is_empty() {
+    every point, forecast in forecasts {
+      every day in limits.first_day..forecast.days.size {
+        not is_worth_walking(forecasts, point, day)
+      }
+    }
+  }
+
   var visits = List<Visit>(), ledger = Ledger(forecasts, limits.daily_survival())
+  spec untouched = ledger
   while visits.size < limits.visits {
+    invariant ledger.tracks(visits, forecasts)
+    invariant if visits.is_empty() { identical(ledger, untouched) }
+
     visit = best_visit(visits, ledger, forecasts, limits) else break
+    spec others = ledger
     ledger.mark(visit, true, forecasts)
+    proof a_gainful_visit_saves_finds(others, ledger, visit, forecasts)
     visits.push(visit)
   }
 

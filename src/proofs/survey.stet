@@ -1,0 +1,129 @@
+// Why a plan isn't empty when there's something to pick up. The last visit to be placed had
+// finds lying at its first stop, and no later step can take them from it.
+part of survey
+
+// What `lying_finds` works out for one day.
+spec fn lying_on(forecast: Forecast, is_walked: [Bool], survival: Survival, day: Int) -> F64 {
+  claim result >= 0.0
+  claim if 0 <= day < forecast.days.size and forecast.days[day].finds > 0.0 { result > 0.0 }
+
+  if day < 0 or day >= forecast.days.size { return 0.0 }
+  left = if is_walked.get(day - 1) == true {
+    0.0
+  } else {
+    lying_on(forecast, is_walked, survival, day - 1)
+  }
+
+  left * survival + forecast.days[day].finds
+}
+
+// What's still lying there from the day before.
+spec fn left_for(forecast: Forecast, is_walked: [Bool], survival: Survival, day: Int) -> F64 {
+  if is_walked.get(day - 1) == true {
+    0.0
+  } else {
+    lying_on(forecast, is_walked, survival, day - 1)
+  }
+}
+
+proof fn only_earlier_walks_matter(
+  forecast: Forecast,
+  one: [Bool],
+  other: [Bool],
+  survival: Survival,
+  day: Int,
+) {
+  require every past in 0..day { one.get(past) == other.get(past) }
+  claim identical(lying_on(forecast, one, survival, day), lying_on(forecast, other, survival, day))
+}
+
+// Whether there's a gain only where finds are lying.
+spec fn are_gains(gains: [F64], forecast: Forecast, is_walked: [Bool], survival: Survival) -> Bool {
+  gains.size == forecast.days.size and every day, gain in gains {
+    if gain > 0.0 { lying_on(forecast, is_walked, survival, day) > 0.0 }
+  }
+}
+
+spec fn adds_finds(gains: [List<F64>], forecasts: [Forecast], point: Int, day: Int) -> Bool {
+  is_snow_free(forecasts, point, day)
+    and point < gains.size
+    and day < gains[point].size
+    and gains[point][day] > 0.0
+}
+
+spec fn Ledger.has_true_gains(self, forecasts: [Forecast]) -> Bool {
+  @gains.size == @walked.size == forecasts.size and every point, forecast in forecasts {
+    are_gains(@gains[point], forecast, @walked[point], @survival)
+  }
+}
+
+// Whether those stops on that day were set to `is_walked`, and nothing else has changed.
+spec fn is_marked(
+  before: [List<Bool>],
+  after: [List<Bool>],
+  day: Int,
+  stops: [Stop],
+  is_walked: Bool,
+) -> Bool {
+  after.size == before.size and every point, row in after {
+    row.size == before[point].size and every at, mark in row {
+      mark
+        == if at == day and any stop in stops { stop.point == point } {
+          is_walked
+        } else {
+          before[point][at]
+        }
+    }
+  }
+}
+
+spec fn saves_finds(walked: [List<Bool>], forecasts: [Forecast], survival: Survival) -> Bool {
+  any point, row in walked {
+    point < forecasts.size and any day, is_walked in row {
+      is_walked and lying_on(forecasts[point], row, survival, day) > 0.0
+    }
+  }
+}
+
+// Whether the ledger has just these visits, and any visits save something between them.
+spec fn Ledger.tracks(self, visits: [Visit], forecasts: [Forecast]) -> Bool {
+  shows_walks(@walked, forecasts, visits)
+    and @has_true_gains(forecasts)
+    and (visits.is_empty() or saves_finds(@walked, forecasts, @survival))
+}
+
+proof fn a_gainful_visit_saves_finds(
+  before: Ledger,
+  after: Ledger,
+  visit: Visit,
+  forecasts: [Forecast],
+) {
+  require before.has_true_gains(forecasts), identical(after.survival, before.survival)
+  require is_marked(before.walked, after.walked, visit.day, visit.stops, true)
+  require visit.stops.size > 0, adds_finds(before.gains, forecasts, visit.stops[0].point, visit.day)
+  require visit.day < before.walked[visit.stops[0].point].size
+  claim saves_finds(after.walked, forecasts, after.survival)
+
+  point = visit.stops[0].point
+  only_earlier_walks_matter(
+    forecasts[point],
+    before.walked[point],
+    after.walked[point],
+    before.survival,
+    visit.day,
+  )
+  prove after.walked[point][visit.day]
+  prove lying_on(forecasts[point], after.walked[point], after.survival, visit.day) > 0.0
+}
+
+proof fn visits_decide_the_walks(
+  one: [List<Bool>],
+  other: [List<Bool>],
+  forecasts: [Forecast],
+  visits: [Visit],
+) {
+  require shows_walks(one, forecasts, visits), shows_walks(other, forecasts, visits)
+  claim one == other
+
+  prove every point in 0..one.size { one[point] == other[point] }
+}
