@@ -11,7 +11,7 @@ import ./patch
 import ./report
 import ./sheet { BadInput }
 import ./survey { Limits }
-import ./weather { Weather }
+import ./weather { Weather, is_in_order }
 
 type Years = Int where it >= 1, "has to be at least 1"
 type Points = Int where 1 <= it <= 1 << 56  // Of a Size, --help would say "at least 0".
@@ -46,10 +46,6 @@ Options is cli.Cli {
   end as "--end DATE",
   min_age as "--min-age YEARS",
   latitude as "--latitude DEGREES"
-}
-
-fn is_in_order(start: Date?, end: Date?) -> Bool {
-  if (start, end) is (some(first), some(last)) { first <= last } else { true }
 }
 
 table Cause   | exit_code: u8 {

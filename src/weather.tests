@@ -81,3 +81,39 @@ test "the gaps hold exactly the days that are left out" (is_listed: [Bool; 9]) {
 
   expect gaps(readings, july(1), july(9)).flat_map(gap => gap.first.through(gap.last)) == absent
 }
+
+type Entry = complete | lacking | left_out
+type DayInJuly = Int where 1 <= it <= 9
+
+// Reads the dates back out of a refusal.
+fn named_dates(message: Str) -> List<Date> {
+  runs = message.strip_prefix("the weather is missing for ") else panic("it's refused for a gap")
+  runs.split(',').list().flat_map(run => {
+    ends = run.words().filter_map(word => Date.parse(word))
+    ends[0].through(ends[ends.size - 1])
+  })
+}
+
+test "a refusal's text names just the span's days that have no whole row" (
+  entries: [Entry; 9],
+  one_end: DayInJuly,
+  other_end: DayInJuly,
+) {
+  (first, last) = (min(one_end, other_end), max(one_end, other_end))
+  var text = file_of([20])
+  for at, entry in reverse entries {
+    match entry {
+      :complete => text.add("{july(at + 1)},{at + 1},0,8\n")
+      :lacking => text.add("{july(at + 1)},{at + 1},,8\n")
+      :left_out => {}
+    }
+  }
+
+  absent = july(first).through(july(last)).filter(date => entries[date.day - 1] != :complete)
+  if absent.is_empty() {
+    expect parse(text, july(first), july(last)).days.map(day => day.reading.temp_c)
+      == july(first).through(july(last)).map(date => F64(date.day))
+  } else {
+    expect named_dates(refusal(text, july(first), july(last))) == absent
+  }
+}
