@@ -96,6 +96,13 @@ pub spec fn layers_before(point: Point, days: [PointDay], at: Int) -> [Layer] {
   if 0 < at <= days.size { days[at - 1].evening_layers } else { point.column.layers }
 }
 
+// Whether the days follow each other without a break, from the layers that were measured.
+pub spec fn is_history_of(days: [PointDay], point: Point, weather: Weather, min_age: Int) -> Bool {
+  days.size == weather.days.size and every at, day in days {
+    day.follows(layers_before(point, days, at), weather.days[at].date, min_age)
+  }
+}
+
 // The layers that had nothing over them at some time of the day: those that had gone by the
 // evening, and the one that was left on top, both before and after water refroze in it.
 pub spec fn uncovered(morning: [Layer], evening: [Layer]) -> [Layer] {
@@ -396,10 +403,7 @@ proof fn unthawed_snow_is_on_top(
   fell: Int,
   at: Int,
 ) {
-  require days.size == weather.days.size, is_unthawed(days, weather, fell, at)
-  require every i, day in days {
-    day.follows(layers_before(point, days, i), weather.days[i].date, min_age)
-  }
+  require is_history_of(days, point, weather, min_age), is_unthawed(days, weather, fell, at)
 
   require every i, day in days {
     if weather.days[i].reading.temp_c <= 0.0 { day.evening_layers == day.morning_layers }
@@ -416,17 +420,14 @@ proof fn unthawed_snow_is_on_top(
 
 // Ice is old once it's `min_age` years old.
 pub fn run(point: Point, weather: Weather, climate: Climate, min_age: Int) -> Forecast {
-  require point.column.is_no_younger_than(weather.first_date().day_number())
+  proved require point.column.is_no_younger_than(weather.first_date().day_number())
   proved require min_age >= 1
-  claim result.days.size == weather.days.size
+  claim result.name == point.name and result.days.size == weather.days.size
   claim every at, day in result.days {
     day.snowfall == snowfall(weather.days[at].reading, point.terrain)
   }
 
-  // The days form one unbroken history, which begins with the layers that were measured.
-  claim every at, day in result.days {
-    day.follows(layers_before(point, result.days, at), weather.days[at].date, min_age)
-  }
+  claim is_history_of(result.days, point, weather, min_age)
 
   // The point gains no more than falls on it, and loses nothing in a frost.
   claim every at, day in result.days {

@@ -4,13 +4,14 @@ import io
 import system
 import time { Date }
 import ./calendar
-import ./climate { Climate }
+import ./climate { Climate, snowfall }
+import ./column { Layer }
 import ./daily
-import ./forecast
-import ./patch
+import ./forecast { Forecast, counts_as_old_ice, is_history_of, is_unthawed }
+import ./patch { Point }
 import ./report
 import ./sheet { BadInput }
-import ./survey { Limits }
+import ./survey { Limits, Visit, is_worth_walking }
 import ./weather { Weather, is_in_order }
 
 type Years = Int where it >= 1, "has to be at least 1"
@@ -65,8 +66,20 @@ fn load<T: Owned>(path: Path, name: Str, parse: fn(Str) -> T fails BadInput) -> 
   }
 }
 
+spec fn Options.is_open(self, date: Date) -> Bool {
+  if @survey_from is some(from) { from.day_number() <= date.day_number() } else { true }
+}
+
 fn limits_of(options: Options, season: Weather, point_count: Size) -> Limits {
+  claim fails == (options.survey_from is some(date) and date > season.last_date())
   claim if succeeds { result.visits == options.visits }
+  claim if succeeds {
+    result.points_per_visit == (options.points_per_visit else point_count)
+  }
+
+  claim if succeeds {
+    every at, day in season.days { (at >= result.first_day) == options.is_open(day.date) }
+  }
 
   from = max(options.survey_from else season.first_date(), season.first_date())
   if from > season.last_date() {
@@ -84,6 +97,66 @@ fn limits_of(options: Options, season: Weather, point_count: Size) -> Limits {
   }
 }
 
+data Outlook { limits: Limits, forecasts: List<Forecast>, visits: List<Visit> }
+
+// Whether there's nothing on top but old ice or the ground.
+spec fn is_searchable(layers: [Layer], date: Date, min_age: Int) -> Bool {
+  if layers.last() is some(top) { counts_as_old_ice(top, date, min_age) } else { true }
+}
+
+// These claims put the team's rules in terms of what the team gave us, so that a value can't be
+// swapped or dropped on its way to the forecast or the plan.
+fn outlook_of(options: Options, points: [Point], season: Weather) -> Outlook {
+  proved require every point in points {
+    point.column.is_no_younger_than(season.first_date().day_number())
+  }
+
+  claim if succeeds {
+    result.forecasts.size == points.size and every at, predicted in result.forecasts {
+      predicted.name == points[at].name
+        and is_history_of(predicted.days, points[at], season, options.min_age)
+    }
+  }
+
+  claim if succeeds { result.visits.size <= options.visits }
+  claim if succeeds {
+    every visit in result.visits {
+      visit.day < season.days.size
+        and options.is_open(season.days[visit.day].date)
+        and if options.points_per_visit is some(most) { visit.stops.size <= most }
+    }
+  }
+
+  // Nobody is sent to snow, whether it fell that day or still lies from an earlier one.
+  claim if succeeds {
+    every visit in result.visits {
+      every stop in visit.stops {
+        today = season.days[visit.day]
+        days = result.forecasts[stop.point].days
+        snowfall(today.reading, points[stop.point].terrain) == 0
+          and is_searchable(days[visit.day].morning_layers, today.date, options.min_age)
+          and is_searchable(days[visit.day].evening_layers, today.date, options.min_age)
+          and every fell in 0..visit.day { not is_unthawed(days, season, fell, visit.day) }
+      }
+    }
+  }
+
+  // Nor is the team kept at home when there's something to pick up.
+  claim if succeeds and options.visits > 0 and result.visits.is_empty() {
+    every point in 0..points.size {
+      every at, day in season.days {
+        not options.is_open(day.date) or not is_worth_walking(result.forecasts, point, at)
+      }
+    }
+  }
+
+  limits = limits_of(options, season, points.size)
+  climate = Climate(options.latitude, options.melt_factor)
+  forecasts = points.map(point => forecast.run(point, season, climate, options.min_age))
+  visits = survey.plan(forecasts, limits)
+  Outlook { limits, forecasts, visits }
+}
+
 fn predict(options: Options) -> Text {
   terrain = load(options.points.path(), options.points.text(), patch.parse_terrain)
   season = load(
@@ -97,10 +170,7 @@ fn predict(options: Options) -> Text {
     text => patch.parse_layers(text, terrain, season.first_date()),
   )
 
-  limits = limits_of(options, season, points.size)
-  climate = Climate(options.latitude, options.melt_factor)
-  forecasts = points.map(point => forecast.run(point, season, climate, options.min_age))
-  visits = survey.plan(forecasts, limits)
+  Outlook { limits, forecasts, visits } = outlook_of(options, points, season)
   if options.csv { return daily.sheet(visits, forecasts, season) }
 
   [

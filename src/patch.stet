@@ -36,6 +36,10 @@ data ListedLayer { line: Int, layer: Layer }
 
 // Reads each point's layers from the surface down, as they lay on the morning of `start`.
 pub fn parse_layers(text: Str, terrain: Map<Text, Terrain>, start: Date) -> List<Point> {
+  claim if succeeds {
+    every point in result { point.column.is_no_younger_than(start.day_number()) }
+  }
+
   var cores = Map<Text, List<ListedLayer>>()
   for row in sheet.rows(text, ["point", "kind", "formed", "thickness_cm"], ["density_kg_m3"]) {
     name = row.text("point")
@@ -54,6 +58,9 @@ pub fn parse_layers(text: Str, terrain: Map<Text, Terrain>, start: Date) -> List
 
 // Layers aren't sorted into order, since that would hide a mistyped date.
 fn stack(core: [ListedLayer], start: Date) -> Column {
+  claim if succeeds { result.layers == core.map(listed => listed.layer).reversed() }
+  claim if succeeds { result.is_no_younger_than(start.day_number()) }
+
   var column = Column.new()
   for ListedLayer { line, layer } in reverse core {
     if layer.formed.day > start.day_number() {
