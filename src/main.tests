@@ -1,5 +1,7 @@
 // These tests run the real main on a simulated machine.
 import server/scenarios { CommandResult, run_command, start_command, write_file }
+import ./printed { Walk }
+import ./samples { Sky }
 
 const points_csv = """
   point,slope_deg,aspect_deg,shade,drift
@@ -221,5 +223,134 @@ test "a reader that goes away ends the tool with 141" with scenarios {
     process = start_command("p.csv l.csv w.csv --visits 2")
     process.close_output()
     expect process.wait_for_exit(1m) == 141
+  })
+}
+
+// Long spells carry a season across months and years, and leave months out of the calendar.
+table Spell | days: Int {
+  day       | 1
+  few_days  | 3
+  weeks     | 40
+}
+
+table Opening | date: Date {
+  summer      | Date { year: 2027, month: 7, day: 29 }
+  new_year    | Date { year: 2027, month: 12, day: 30 }
+  leap_day    | Date { year: 2028, month: 2, day: 27 }
+}
+
+type Allowance = Int where 0 <= it <= 5
+type Reach = Int where 1 <= it <= 4
+
+data Season {
+  opening: Opening,
+  spells: [(Sky, Spell); 6],
+  visits: Allowance,
+  points_per_visit: Reach,
+  closed_days: Allowance,
+}
+
+fn Season.skies(self) -> List<Sky> {
+  @spells.flat_map(((sky, spell)) => List.filled(spell.days, sky))
+}
+
+fn Season.date(self, day: Int) -> Date {
+  @opening.date.plus_days(day) else panic("tests stay in the calendar")
+}
+
+fn Season.weather_csv(self) -> Text {
+  var text = "date,temp_c,precip_mm,sunshine_h\n"
+  for at, sky in @skies() { text.add("{@date(at)},{sky.temp_c},{sky.precip_mm},3\n") }
+  text
+}
+
+// The wind keeps C clear of snow, and D has firn between its ice layers.
+const mixed_points = "point,slope_deg,shade,drift\nA,5,0,1\nB,10,0.5,2\nC,25,0,0\nD,40,1,1\n"
+
+const mixed_layers = """
+  point,kind,formed,thickness_cm
+  A,ice,1650,900
+  B,snow,2027,9
+  B,ice,4000 BC,900
+  C,ice,300,12
+  D,ice,2022,2
+  D,ice,1650,4
+  D,firn,1600,9
+  D,ice,900,900
+
+  """
+
+// Plans the season without going through main.
+fn Season.walks(self) -> List<Walk> {
+  season = weather.parse(@weather_csv())
+  points = patch.parse_layers(mixed_layers, patch.parse_terrain(mixed_points), @date(0))
+  climate = Climate(61.6, 1.0)
+  forecasts = points.map(point => forecast.run(point, season, climate, 10))
+  limits = Limits {
+    visits: @visits,
+    points_per_visit: @points_per_visit,
+    first_day: @closed_days,
+    half_life_days: 14.0,
+  }
+
+  var walks = List<Walk>()
+  for visit in survey.plan(forecasts, limits) {
+    for at, stop in visit.stops {
+      walks.push(Walk { date: @date(visit.day), order: at + 1, point: points[stop.point].name })
+    }
+  }
+
+  walks
+}
+
+// What the calendar's legend promises for a row of --csv.
+fn symbol_for(entry: printed.Entry) -> Char {
+  if entry.walk_order is not none { return 'W' }
+  if entry.morning == "old ice" or entry.evening == "old ice" {
+    return if entry.is_bare { '#' } else { '+' }
+  }
+
+  match entry.morning {
+    "snow" => '.'
+    "firn" => ':'
+    "young ice" => '-'
+    else => '_'
+  }
+}
+
+test "the report, the calendar and --csv all show the plan's walks" (season: Season)
+    with scenarios {
+  with_tool(() => {
+    write_file("p.csv", mixed_points)
+    write_file("l.csv", mixed_layers)
+    write_file("w.csv", season.weather_csv())
+    options =
+      "--points-per-visit {season.points_per_visit} --survey-from {season.date(season.closed_days)}"
+    text = run_with(options, season.visits).stdout
+    sheet = run_with("{options} --csv", season.visits).stdout
+
+    walks = season.walks()
+    expect printed.walks_in_plan(text) == walks
+    expect printed.walks_in_sheet(sheet) == walks
+
+    // A month is drawn whole or not at all, and never left out if it has a walk or old ice.
+    entries = printed.entries_in(sheet)
+    months = Set.of(
+      entries
+        .filter(entry => symbol_for(entry) is 'W' | '#' | '+')
+        .map(entry => entry.date.year_month())
+    )
+    drawn = entries.filter(entry => months.has(entry.date.year_month()))
+    expect printed.calendar_in(text)
+      == Map.of(drawn, entry => ((entry.point, entry.date), symbol_for(entry)))
+
+    // Judged by the weather alone, snow lies on a point from its fall until it's above freezing.
+    skies = season.skies()
+    expect entries.size == 4 * skies.size
+    for walk in walks.filter(walk => walk.point != "C") {
+      day = time.days_between(season.date(0), walk.date)
+      expect skies[day] is not :snow | :sleet
+      expect skies[..day].last_where(sky => sky != :frost) != :snow
+    }
   })
 }
