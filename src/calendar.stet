@@ -27,6 +27,9 @@ table symbol(morning: Surface, evening: Surface) -> Str {
 }
 
 fn strip(month: Month, forecast: Forecast, is_walked: [Bool]) -> Text {
+  claim result.size == month.days.size
+  claim every column, at in month.days { (result[column] == 'W') == is_walked[at] }
+
   var symbols = ""
   for at in month.days {
     day = forecast.days[at]

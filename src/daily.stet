@@ -8,12 +8,28 @@ const header: List<Text> = [
   "point", "date", "morning", "evening", "bare", "cover_cm", "oldest_exposed", "walk_order",
 ]
 
-pub fn sheet(visits: [Visit], forecasts: [Forecast], weather: Weather) -> Text {
-  var walk_order = Map<(Int, Int), Int>()
-  for visit in visits {
-    for at, stop in visit.stops { walk_order[(stop.point, visit.day)] = at + 1 }
+// Each walk's place in its visit, counting from 1, by its point and its day.
+fn walk_orders(visits: [Visit]) -> Map<(Int, Int), Int> {
+  claim every visit in visits {
+    every stop in visit.stops { result.has((stop.point, visit.day)) }
   }
 
+  claim every (point, day), order in result {
+    any visit in visits {
+      visit.day == day and 1 <= order <= visit.stops.size and visit.stops[order - 1].point == point
+    }
+  }
+
+  var orders = Map<(Int, Int), Int>()
+  for visit in visits {
+    for at, stop in visit.stops { orders[(stop.point, visit.day)] = at + 1 }
+  }
+
+  orders
+}
+
+pub fn sheet(visits: [Visit], forecasts: [Forecast], weather: Weather) -> Text {
+  walk_order = walk_orders(visits)
   var writer = csv.Writer.for_people(',', line_ending: :lf)
   writer.write_row(header)
   for point, forecast in forecasts {
