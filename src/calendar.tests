@@ -34,6 +34,14 @@ test "months under snow are left out" {
   ]
 }
 
+test "a month is drawn for a walk on bare ground, or for old ice that's gone by evening" {
+  skies = [Sky.heatwave] + List.filled(31, Sky.frost)
+  visit = Visit { day: 31, stops: [Stop { point: 0, finds: 1.0 }] }
+  july = "A  #{"_".repeat(30)}"
+  expect drawn(["ice,1650,1"], skies).last() == july
+  expect drawn(["ice,1650,1"], skies, [visit]).last() == "{july}  W"
+}
+
 test "a season with no old ice has no months" {
   expect drawn(["snow,2027,90", "ice,1650,90"], [:thaw])
     == ["CALENDAR", "No day begins or ends with old ice on top."]

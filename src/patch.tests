@@ -50,6 +50,10 @@ test "faulty layers are refused" {
   expect refusal("A,ice,1650,0,\n").starts_with("line 2: thickness_cm has to be a number")
   expect refusal("A,ice,1650,10,600\n")
     == "line 2: 600 kg/m3 is the density of firn, and not of ice"
+  expect refusal("A,snow,2027,10,830\n")
+    == "line 2: 830 kg/m3 is the density of ice, and not of snow"
+  expect refusal("A,firn,2020,10,549\n")
+    == "line 2: 549 kg/m3 is the density of snow, and not of firn"
 }
 
 test "faulty points are refused" {
@@ -59,4 +63,15 @@ test "faulty points are refused" {
   expect refusal("", "{header}A,0,0,1\nA,0,0,1\n") == "line 3: the point A is listed twice"
   expect refusal("", "{header}A,0,40,1\n")
     == "line 2: shade has to be a number from 0 to 1, but is \"40\""
+}
+
+test "a code for an unknown value isn't taken for terrain" {
+  (cells, name) = each(
+    ("-999,0,0,1", "slope_deg"),
+    ("0,-999,0,1", "aspect_deg"),
+    ("0,0,-999,1", "shade"),
+    ("0,0,0,-999", "drift"),
+  )
+  expect refusal("", "point,slope_deg,aspect_deg,shade,drift\nA,{cells}\n")
+    .starts_with("line 2: {name} has to be a number from 0 to")
 }

@@ -24,6 +24,12 @@ printf 'date,temp_c,precip_mm,sunshine_h\n2027-08-01,8,0,10\n2027-08-02,8,0,10\n
 expect_exit 0 "$PROGRAM" points layers weather --visits 1
 expect_text out '2027-08-01  1300 BC'
 
+# Not every system has a device that's always full.
+if [ -c /dev/full ]; then
+  expect_exit 3 sh -c '"$PROGRAM" points layers weather --visits 1 > /dev/full'
+  expect_text err 'the output is incomplete'
+fi
+
 printf '2027-08-04,8,0,10\n' >> weather
 expect_exit 1 "$PROGRAM" points layers weather --visits 1
 expect_text err 'the weather is missing for 2027-08-03'
