@@ -149,9 +149,6 @@ pub fn Column.melt(edit self, heat: Heat) -> List<Layer> {
   while @layers.size > 0 {
     // Only whole layers have gone so far. Thinning one ends the day.
     invariant @layers.size <= old @layers.size and @layers == (old @layers)[..@layers.size]
-    invariant melted.size == old @layers.size - @layers.size
-    invariant every i, layer in melted { layer == (old @layers)[old @layers.size - 1 - i] }
-    invariant if melted.is_empty() { time_left == whole_day }
 
     top_at = @layers.size - 1
     top = @layers[top_at]

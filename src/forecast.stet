@@ -197,19 +197,12 @@ fn note_finds(
   var finds = 0.0
   for done, layer in melted {
     invariant finds >= 0.0
-    invariant get_older(exposures) and end_by(exposures, date.day_number())
-    invariant (old exposures).is_prefix_of(exposures)
-    invariant every at in old exposures.size..exposures.size {
-      exposures[at].date == date and has_old_ice(melted, exposures[at].formed, date, min_age)
-    }
 
     invariant every at in 0..done {
       if counts_as_old_ice(melted[at], date, min_age) {
         finds > 0.0 and is_listed(exposures, melted[at].formed, date)
       }
     }
-
-    invariant finds == 0.0 or any part in melted { counts_as_old_ice(part, date, min_age) }
 
     if not is_old_ice(layer, date, min_age) { continue }
     finds += note_exposure(edit exposures, layer, date)
@@ -314,14 +307,8 @@ pub fn run(point: Point, weather: Weather, climate: Climate, min_age: Int) -> Fo
 
   var column = copy point.column, days = List<PointDay>(), exposures = List<Exposure>()
   for at, day in weather.days {
-    invariant column.is_no_younger_than(weather.first_date().day_number() + at)
-    invariant days.size == at
     invariant column.layers == layers_before(point, days, at)
     invariant get_older(exposures) and end_by(exposures, weather.first_date().day_number() + at)
-    invariant every exposure in exposures { has_happened(exposure, days, weather, min_age) }
-    invariant every i, past in days {
-      past.is_accounted_for(exposures, weather.days[i].date, min_age)
-    }
 
     snow = snowfall(day.reading, point.terrain)
     heat = climate.heat(day, point.terrain)

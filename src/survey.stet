@@ -76,10 +76,7 @@ pub fn walked_days(forecasts: [Forecast], visits: [Visit]) -> List<List<Bool>> {
 
   var walked = forecasts.map(forecast => List.filled(forecast.days.size, false))
   for done, visit in visits {
-    invariant shows_walks(walked, forecasts, visits[..done])
-
     for at, stop in visit.stops {
-      invariant walked.size == forecasts.size
       invariant every point, row in walked {
         row.size == forecasts[point].days.size and every day, is_walked in row {
           is_walked
@@ -187,10 +184,7 @@ fn Ledger.mark(edit self, visit: Visit, is_walked: Bool, forecasts: [Forecast]) 
   claim @has_true_gains(forecasts) and identical(@survival, old @survival)
   claim is_marked(old @walked, @walked, visit.day, visit.stops, is_walked)
 
-  for at, stop in visit.stops {
-    invariant @has_true_gains(forecasts)
-    invariant is_marked(old @walked, @walked, visit.day, visit.stops[..at], is_walked)
-
+  for stop in visit.stops {
     @walked[stop.point][visit.day] = is_walked
     @gains[stop.point] = gains_at(forecasts[stop.point], @walked[stop.point], @survival)
   }
@@ -213,8 +207,6 @@ fn best_visit_on(day: Size, gains: [List<F64>], forecasts: [Forecast], limits: L
 
     invariant stops.all_distinct(stop => stop.point)
     invariant every stop in stops { stop.finds > 0.0 and gains[stop.point][day] > 0.0 }
-    invariant stops.size > 0
-      or every past in 0..point { not adds_finds(gains, forecasts, past, day) }
 
     finds = gains[point][day]
     if finds > 0.0 and forecast.days[day].is_bare() { stops.push(Stop { point, finds }) }
@@ -274,8 +266,6 @@ fn improve(edit visits: List<Visit>, edit ledger: Ledger, forecasts: [Forecast],
 
   var has_moved = true
   while has_moved {
-    invariant ledger.tracks(visits, forecasts)
-
     has_moved = false
     for at in 0..visits.size {
       invariant ledger.tracks(visits, forecasts)
@@ -315,11 +305,8 @@ fn ranked(visit: Visit, lying: [List<F64>]) -> Visit {
   claim if any stop in visit.stops { lying[stop.point][visit.day] > 0.0 } { result.stops.size > 0 }
 
   var stops = List<Stop>()
-  for at, stop in visit.stops {
+  for stop in visit.stops {
     invariant stops.all_distinct(kept => kept.point)
-    invariant every kept in stops {
-      any given in visit.stops[..at] { given.point == kept.point }
-    }
 
     finds = lying[stop.point][visit.day]
     if finds > 0.0 { stops.push(Stop { point: stop.point, finds }) }

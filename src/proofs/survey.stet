@@ -112,8 +112,6 @@ proof fn a_gainful_visit_saves_finds(
     before.survival,
     visit.day,
   )
-  prove after.walked[point][visit.day]
-  prove lying_on(forecasts[point], after.walked[point], after.survival, visit.day) > 0.0
 }
 
 proof fn visits_decide_the_walks(
@@ -124,6 +122,4 @@ proof fn visits_decide_the_walks(
 ) {
   require shows_walks(one, forecasts, visits), shows_walks(other, forecasts, visits)
   claim one == other
-
-  prove every point in 0..one.size { one[point] == other[point] }
 }
