@@ -71,14 +71,36 @@ The rates are typical values, and haven't been checked against a real patch. Eac
 Finds emerge in proportion to the old ice that melts, times the square root of its age, and then decay. A point's first old ice also carries as many as 10 cm of it holds. The plan takes the visits that save most, and then moves each while that helps. It's a good plan, but not always the best possible.
 
 ## What's proved, and what's tested
-Proved, for every run that finishes:
-- Layers stay in age order.
-- A layer that's still covered at the end of a day has lost nothing. Melting only removes whole layers from the top, and thins the next.
-- Each day, a point's water changes by exactly its snowfall less its runoff.
-- The plan never has more visits, or more points in a visit, than it's allowed.
-- A point is never planned on a day when snow settles on it, or when the forecast has anything but old ice or ground on top in the morning or the evening. A top layer of snow or firn is never classed as either. That the forecast records the right top layer is only tested.
-- The weather is accepted exactly when every day of the span has a reading, and each day gets its own. Reading the file, and the dates named in a refusal, are only tested.
+All of this is proved for every run that finishes.
 
-Also only tested: the amounts of snow, sunlight, packing, melt and refreezing, the dates of exposure, how good the plan is, and all that's printed. That no known layer is later than the first day is checked on every run.
+**The layers**
+- They stay in age order, and none that was measured is later than the first day. Turning a written year into a day, and counting a layer's age in years, are only tested.
+- Each day begins with the layers that the day before left, or the first with those that were measured, and with any snowfall on top. The forecast's morning and evening name the layer that's really on top.
+- A layer that's still covered at the end of a day has lost nothing. Melting only removes whole layers from the top, and thins the next, and what it reports as melted is exactly that.
+- Each day, a point's water changes by exactly its snowfall less its runoff, and nothing runs off at 0 °C or below.
+- Snow settles from 0.001 mm at up to 1.999 °C, on slopes up to 59.999° with a drift of at least 0.001. None settles on a dry day, from 2 °C, from 60° or with no drift. To within a gram, it's never more than the precipitation times the drift, and it's all of that in a frost on slopes up to 35°.
+
+**Exposures and finds**
+- An exposure is of old ice that was uncovered on that date, and is older than all before it. Whenever old ice is uncovered, it or older ice has been listed by then.
+- A day has finds only if it uncovers old ice, and always has some if the morning's top is old ice that melts.
+
+**The plan**
+- It has no more visits than `--visits`, no more points in one than `--points-per-visit`, and no day before `--survey-from`.
+- No day has two visits, no visit has a point twice, and no visit is empty.
+- A point is only walked when no snow settles on it that day, and its top layer is old ice, or it's bare ground, both morning and evening. Snow from an earlier day keeps it out of the plan until a day above 0 °C, or for at least four years of frost.
+- Unless the allowance is 0, the plan isn't empty if some point yields finds on a day when it's bare and open to survey. That it also goes back for finds from earlier days, and uses the rest of the allowance, is only tested.
+
+**The weather,** from the file's rows on
+- Every value in every row is checked, and a row that lacks one gives no reading.
+- The span runs from `--start` to `--end`, or else as far as the file's dates.
+- If the rows are sound, the weather is accepted exactly when every day of the span has a reading, and each day gets its own row's. Otherwise the gaps that are named hold just the days that have none. Wording them is only tested.
+
+**Only tested**
+- Reading the command line and the CSV, with its numbers and dates, and giving each point its own rows.
+- The amounts of sleet, of snow on steep slopes, and of sunlight, packing, melt, refreezing, cover and finds. So the day on which a cover melts away is only as good as those.
+- How good the plan is, and the walking order.
+- All that's printed. The calendar's table of walks and the CSV's are proved to match the plan. On generated seasons, a test reads the report, the calendar and `--csv` back, and compares them with the plan and with each other.
+
+**Checked on every run:** the share of finds that lasts a day, which comes from `--half-life`, is above 0 and at most 1. The proof that the plan isn't empty relies on that.
 
 A year of 10,000 points takes about 3 seconds and 200 MB.
