@@ -96,6 +96,18 @@ test "a faulty file is named" with scenarios {
   })
 }
 
+test "twelve metres of snow aren't taken for a centimetre" with scenarios {
+  (separator, depth) = each((";", "1.200"), ("\t", "1,200"))
+  with_tool(() => {
+    write_file("l.csv", layers_csv.replace(",", separator).replace("150", depth))
+    expect run_with("") == failure(
+      1,
+      "l.csv: line 5: thickness_cm is \"{depth}\", which could mean 1.2 or 1200"
+        + " (leave out the thousands separator, or round to two decimals)",
+    )
+  })
+}
+
 test "options are checked" with scenarios {
   option = each(
     "--points-per-visit 0",
