@@ -32,3 +32,38 @@ test "a faulty header is refused" {
   expect refusal("name,depth,aspect\n") == "the column aspect has to be named aspect_deg"
   expect refusal("name,depth,Depth\n").starts_with("line 1: ")
 }
+
+// How spreadsheets around the world save a number. `is_usual` says whether the separator goes with
+// that decimal mark, so that it can't be anything else.
+table Locale   | separator: Str | decimal_mark: Str | thousands_mark: Str | is_usual: Bool {
+  english      | ","            | "."               | ","                 | true
+  norwegian    | ";"            | ","               | "\u{a0}"            | true
+  danish       | ";"            | ","               | "."                 | true
+  swiss        | ";"            | "."               | "'"                 | false
+  english_tabs | "\t"           | "."               | ","                 | false
+  danish_tabs  | "\t"           | ","               | "."                 | false
+  english_bars | "|"            | "."               | ","                 | false
+}
+
+type Whole = Int where 0 <= it <= 499_999
+type Places = Int where 0 <= it <= 4
+
+test "a number is read as it was meant, or else refused" (whole: Whole, places: Places) {
+  fraction = "1250".first_bytes(places)
+  meant = "{whole}.{fraction}0".to_float() else panic("it's a number")
+  for locale in Locale.all {
+    for is_grouped in [false, true] {
+      mark = if is_grouped { locale.thousands_mark } else { "" }
+      var cell = whole.with_commas().replace(",", mark)
+      if places > 0 { cell.add("{locale.decimal_mark}{fraction}") }
+      row = rows("name{locale.separator}depth\na{locale.separator}\"{cell}\"\n", ["depth"])[0]
+
+      depth = row.number("depth", 0.0, 500_000.0) catch _ {
+        expect (is_grouped and whole >= 1000) or (places == 3 and not locale.is_usual)
+        continue
+      }
+
+      expect depth == meant
+    }
+  }
+}
