@@ -4,7 +4,7 @@ import csv
 // Why an input can't be used, in words for whoever wrote it.
 pub data BadInput { message: Text }
 
-pub type Row { pub readonly line: Int, cells: Map<Text, Text>, has_decimal_comma: Bool }
+pub type Row { pub readonly line: Int, cells: Map<Text, Text>, separator: csv.Separator }
 
 // Columns are found by name, and others are ignored. Blank rows are skipped.
 pub fn rows(text: Str, required: [Str], optional: [Str] = []) -> List<Row> {
@@ -22,7 +22,7 @@ fn named_rows(text: Str, required: [Str], optional: [Str]) -> List<Row> {
     if reader.row.all(cell => cell.is_blank()) { continue }
     var cells = Map<Text, Text>()
     for at, name in reader.names { cells[name] = reader.row[at].trim() }
-    found.push(Row { line: reader.line, cells, has_decimal_comma: separator != ',' })
+    found.push(Row { line: reader.line, cells, separator })
   }
 
   found
@@ -58,14 +58,36 @@ pub fn Row.misfit(self, column: Str, expected: Str) -> BadInput {
   @refusal("{column} has to be {expected}, but is \"{@text(column)}\"")
 }
 
+const number_marks = ascii_set(".,")
+
+// What the cell means if its point or comma marks thousands, as it may in 1.200. A point between
+// commas and a comma between semicolons are always decimal marks.
+fn Row.as_thousands(self, column: Str) -> Int? {
+  cell = @text(column)
+  if @separator == (if cell.has(',') { ';' } else { ',' }) { return none }
+  [thousands, units] = cell.split_in(number_marks).list() else return none
+  if thousands.to_int() is not some(1..=999) or units.size != 3 { return none }
+  "{thousands}{units}".to_int()
+}
+
 pub fn Row.number(self, column: Str, low: F64, high: F64) -> F64 {
   claim if succeeds { low <= result <= high }
 
   cell = @text(column)
-  written = if @has_decimal_comma { cell.replace(",", ".") } else { Text(cell) }
+  written = if @separator == ',' { Text(cell) } else { cell.replace(",", ".") }
 
   // A Norwegian spreadsheet may write a true minus sign.
-  if written.replace("−", "-").to_float() is some(value) and low <= value <= high { return value }
+  if written.replace("−", "-").to_float() is some(value) and low <= value <= high {
+    if @as_thousands(column) is some(other) and F64(other) <= high {
+      fail @refusal(
+        "{column} is \"{cell}\", which could mean {value} or {other}"
+          + " (leave out the thousands separator, or round to two decimals)"
+      )
+    }
+
+    return value
+  }
+
   fail @misfit(column, "a number from {low} to {high}")
 }
 

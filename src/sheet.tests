@@ -26,6 +26,11 @@ test "a comma between commas isn't taken for a decimal mark" {
   expect refusal("name,depth\na,1,5\n").starts_with("line 2: ")
 }
 
+test "three decimals are read where thousands would be out of range" {
+  (separator, cell) = each((";", "1.250"), ("\t", "1.250"), ("\t", "1,250"))
+  expect depths("name{separator}depth\na{separator}{cell}\n") == [1.25]
+}
+
 test "a faulty header is refused" {
   expect refusal("") == "there's no column named name"
   expect refusal("name\na\n") == "there's no column named depth"
