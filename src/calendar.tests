@@ -42,6 +42,11 @@ test "a month is drawn for a walk on bare ground, or for old ice that's gone by 
   expect drawn(["ice,1650,1"], skies, [visit]).last() == "{july}  W"
 }
 
+test "old ice that comes out and melts away within a day is shown" {
+  layers = ["snow,2027,1", "ice,1300 BC,2"]
+  expect drawn(layers, [:frost, :heatwave, :frost]).last() == "A  .+_"
+}
+
 test "a season with no old ice has no months" {
   expect drawn(["snow,2027,90", "ice,1650,90"], [:thaw])
     == ["CALENDAR", "No day begins or ends with old ice on top."]
