@@ -1,3 +1,4 @@
+import ./printed
 import ./samples { Sky, forecast_of, weather_of }
 import ./survey { Stop }
 
@@ -50,4 +51,22 @@ test "old ice that comes out and melts away within a day is shown" {
 test "a season with no old ice has no months" {
   expect drawn(["snow,2027,90", "ice,1650,90"], [:thaw])
     == ["CALENDAR", "No day begins or ends with old ice on top."]
+}
+
+type Centimetres = Int where 1 <= it <= 6
+
+test "the calendar marks each day that exposes older ice or gives finds" (
+  skies: [Sky; 12],
+  depths: [Centimetres; 5],
+) {
+  strata = ["snow,2027", "ice,2022", "ice,1650", "firn,1600", "ice,300"]
+  layers = List.filled_by(depths.size, at => "{strata[at]},{depths[at]}")
+  forecast = forecast_of(layers.map(layer => layer[..]), skies)
+  symbols = printed.calendar_in("\n{draw([], [forecast], weather_of(skies))}")
+  for at, day in forecast.days {
+    date = samples.date_of(at)
+    if day.finds > 0.0 or forecast.exposures.any(exposure => exposure.date == date) {
+      expect symbols.get(("A", date)) is some('#' | '+')
+    }
+  }
 }
