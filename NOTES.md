@@ -27,4 +27,4 @@
 - A weather cell that's empty, `-`, `NA`, `N/A` or `NaN` makes its day missing, which only matters between the start and the end. An impossible value, such as -999, or a repeated date is refused anywhere in the file, even in a row that lacks another value.
 - Thousands separators aren't read. A thickness that could hold one is refused: `1.200` unless commas separate the cells, and `1,200` unless semicolons do.
 - A column that looks like a misnamed optional one, such as `aspect`, is refused.
-- The calendar leaves out months with no visit and no old ice on top.
+- The calendar leaves out months with no visit and no old ice on top. Ice that comes out and melts away within one day gets a `+`, though `--csv` shows only the morning and the evening. A bare day on which the last ice melts to the ground gets a `#`.

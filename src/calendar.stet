@@ -14,16 +14,19 @@ const legend = """
 
   """
 
-fn shows_old_ice(day: PointDay) -> Bool { day.morning is :old_ice or day.evening is :old_ice }
+// Thin ice can come and go between the morning and the evening, and then only its finds show it.
+fn shows_old_ice(day: PointDay) -> Bool {
+  day.morning is :old_ice or day.evening is :old_ice or day.finds > 0.0
+}
 
-table symbol(morning: Surface, evening: Surface) -> Str {
-  :old_ice   | :old_ice or :ground => "#"
-  :old_ice   | _                   => "+"
-  _          | :old_ice            => "+"
-  :snow      | _                   => "."
-  :firn      | _                   => ":"
-  :young_ice | _                   => "-"
-  :ground    | _                   => "_"
+table symbol(morning: Surface, evening: Surface, has_old_ice: Bool) -> Str {
+  :old_ice   | :old_ice or :ground | _    => "#"
+  :old_ice   | _                   | _    => "+"
+  _          | _                   | true => "+"
+  :snow      | _                   | _    => "."
+  :firn      | _                   | _    => ":"
+  :young_ice | _                   | _    => "-"
+  :ground    | _                   | _    => "_"
 }
 
 fn strip(month: Month, forecast: Forecast, is_walked: [Bool]) -> Text {
@@ -33,7 +36,9 @@ fn strip(month: Month, forecast: Forecast, is_walked: [Bool]) -> Text {
   var symbols = ""
   for at in month.days {
     day = forecast.days[at]
-    symbols.add(if is_walked[at] { "W" } else { symbol(day.morning, day.evening) })
+    symbols.add(
+      if is_walked[at] { "W" } else { symbol(day.morning, day.evening, shows_old_ice(day)) }
+    )
   }
 
   symbols
@@ -90,9 +95,7 @@ fn is_worth_showing(day: Int, visits: [Visit], forecasts: [Forecast]) -> Bool {
 pub fn draw(visits: [Visit], forecasts: [Forecast], weather: Weather) -> Text {
   var months = months_of(weather)
   months.retain(month => month.days.any(day => is_worth_showing(day, visits, forecasts)))
-  if months.is_empty() {
-    return "CALENDAR\nNo day begins or ends with old ice on top.\n"
-  }
+  if months.is_empty() { return "CALENDAR\nNo old ice comes to the surface.\n" }
 
   walked = survey.walked_days(forecasts, visits)
   var text = "CALENDAR\n{legend}"

@@ -50,7 +50,7 @@ test "old ice that comes out and melts away within a day is shown" {
 
 test "a season with no old ice has no months" {
   expect drawn(["snow,2027,90", "ice,1650,90"], [:thaw])
-    == ["CALENDAR", "No day begins or ends with old ice on top."]
+    == ["CALENDAR", "No old ice comes to the surface."]
 }
 
 type Centimetres = Int where 1 <= it <= 6

@@ -292,12 +292,15 @@ const mixed_layers = """
 
   """
 
-// Plans the season without going through main.
-fn Season.walks(self) -> List<Walk> {
+// Predicts and plans the season without going through main.
+fn Season.forecasts(self) -> List<Forecast> {
   season = weather.parse(@weather_csv())
   points = patch.parse_layers(mixed_layers, patch.parse_terrain(mixed_points), @date(0))
   climate = Climate(61.6, 1.0)
-  forecasts = points.map(point => forecast.run(point, season, climate, 10))
+  points.map(point => forecast.run(point, season, climate, 10))
+}
+
+fn Season.walks(self, forecasts: [Forecast]) -> List<Walk> {
   limits = Limits {
     visits: @visits,
     points_per_visit: @points_per_visit,
@@ -308,17 +311,17 @@ fn Season.walks(self) -> List<Walk> {
   var walks = List<Walk>()
   for visit in survey.plan(forecasts, limits) {
     for at, stop in visit.stops {
-      walks.push(Walk { date: @date(visit.day), order: at + 1, point: points[stop.point].name })
+      walks.push(Walk { date: @date(visit.day), order: at + 1, point: forecasts[stop.point].name })
     }
   }
 
   walks
 }
 
-// What the calendar's legend promises for a row of --csv.
-fn symbol_for(entry: printed.Entry) -> Char {
+// What the calendar's legend promises for a row of --csv. Finds mean that old ice was uncovered.
+fn symbol_for(entry: printed.Entry, finds: F64) -> Char {
   if entry.walk_order is not none { return 'W' }
-  if entry.morning == "old ice" or entry.evening == "old ice" {
+  if entry.morning == "old ice" or entry.evening == "old ice" or finds > 0.0 {
     return if entry.is_bare { '#' } else { '+' }
   }
 
@@ -341,20 +344,23 @@ test "the report, the calendar and --csv all show the plan's walks" (season: Sea
     text = run_with(options, season.visits).stdout
     sheet = run_with("{options} --csv", season.visits).stdout
 
-    walks = season.walks()
+    forecasts = season.forecasts()
+    walks = season.walks(forecasts)
     expect printed.walks_in_plan(text) == walks
     expect printed.walks_in_sheet(sheet) == walks
 
     // A month is drawn whole or not at all, and never left out if it has a walk or old ice.
     entries = printed.entries_in(sheet)
+    finds = forecasts.flat_map(predicted => predicted.days.map(day => day.finds))
+    symbols = List.filled_by(entries.size, at => (entries[at], symbol_for(entries[at], finds[at])))
     months = Set.of(
-      entries
-        .filter(entry => symbol_for(entry) is 'W' | '#' | '+')
-        .map(entry => entry.date.year_month())
+      symbols
+        .filter(((_, symbol)) => symbol is 'W' | '#' | '+')
+        .map(((entry, _)) => entry.date.year_month())
     )
-    drawn = entries.filter(entry => months.has(entry.date.year_month()))
+    drawn = symbols.filter(((entry, _)) => months.has(entry.date.year_month()))
     expect printed.calendar_in(text)
-      == Map.of(drawn, entry => ((entry.point, entry.date), symbol_for(entry)))
+      == Map.of(drawn, ((entry, symbol)) => ((entry.point, entry.date), symbol))
 
     // Judged by the weather alone, snow lies on a point from its fall until it's above freezing.
     skies = season.skies()
