@@ -11,6 +11,15 @@ test "columns are found by name, whatever their order, case and company" {
   expect depths("note, Depth ,NAME\nx, 1.5 ,a\n,,\n\ny,-2,b\n") == [1.5, -2.0]
 }
 
+test "columns that aren't used may share a name" {
+  expect depths("name,flag,depth,flag\na,ok,1.5,ok\n") == [1.5]
+}
+
+test "a blank row is skipped, wherever it is and however wide" {
+  text = each(",\nname,depth\na,1.5\n", "name,depth\na,1.5\n \n", "name,depth\n,,,\na,1.5\n")
+  expect depths(text) == [1.5]
+}
+
 test "a Norwegian spreadsheet is read" {
   expect depths("\u{feff}name;depth\r\nBlåhø;1,5\r\nb;−0,25\r\n") == [1.5, -0.25]
 }
