@@ -81,3 +81,43 @@ test "a number is read as it was meant, or else refused" (whole: Whole, places: 
     }
   }
 }
+
+table Extra | heading: Str                | cell: Str {
+  flag      | "flag"                      | "ok"
+  shouted   | "FLAG"                      | "1"
+  unnamed   | ""                          | ""
+  remark    | "by, at, on, in, with, how" | "me, here; there"
+}
+
+table Blank | text: Str {
+  nothing   | ""
+  empty     | "\n"
+  spaces    | "  \n"
+  one_cell  | "\"\"\n"
+}
+
+test "other columns and blank rows change nothing" (
+  before: List<Extra>,
+  after: List<Extra>,
+  blanks: [(Blank, Places); 4],
+) {
+  for separator in [",", ";", "\t", "|"] {
+    var text = ""
+    for at, cells in [["name", "depth"], ["a", "1.5"], ["b", "-2"], ["", ""]] {
+      (blank, width) = blanks[at]
+      text.add(if blank is :empty { "{separator.repeat(width)}\n" } else { Text(blank.text) })
+      line = before.map(extra => padding(extra, at, separator))
+        + cells.map(cell => Text(cell))
+        + after.map(extra => padding(extra, at, separator))
+      if at < 3 { text.add("{line.join(separator)}\n") }
+    }
+
+    expect depths(text) == [1.5, -2.0]
+  }
+}
+
+// A spreadsheet only quotes a cell that holds its own separator.
+fn padding(extra: Extra, row: Int, separator: Str) -> Text {
+  cell = if row == 0 { extra.heading } else { extra.cell }
+  if cell.contains(separator) { "\"{cell}\"" } else { Text(cell) }
+}
