@@ -26,5 +26,6 @@
 - A slope with no aspect takes direct sun as level ground does. Sunshine beyond the day's length counts as a whole day's.
 - A weather cell that's empty, `-`, `NA`, `N/A` or `NaN` makes its day missing, which only matters between the start and the end. An impossible value, such as -999, or a repeated date is refused anywhere in the file, even in a row that lacks another value.
 - Thousands separators aren't read. A thickness that could hold one is refused: `1.200` unless commas separate the cells, and `1,200` unless semicolons do.
-- A column that looks like a misnamed optional one, such as `aspect`, is refused.
+- A column that looks like a misnamed optional one, such as `aspect`, is refused. So is a repeat of a column that's used.
+- Blank rows are skipped. Any other row with more or fewer cells than the header is refused by its line number, since its values may have shifted.
 - The calendar leaves out months with no visit and no old ice on top. Ice that comes out and melts away within one day gets a `+`, though `--csv` shows only the morning and the evening. A bare day on which the last ice melts to the ground gets a `#`.

@@ -14,21 +14,54 @@ pub fn rows(text: Str, required: [Str], optional: [Str] = []) -> List<Row> {
 }
 
 fn named_rows(text: Str, required: [Str], optional: [Str]) -> List<Row> {
-  separator = csv.guess_separator(text)
-  var reader = csv.named_reader(text, separator), found = List<Row>()
-  reader.rename_columns(name => name.trim().lower_ascii())
-  check_header(reader.names, required, optional)
-  while reader.next() {
-    if reader.row.all(cell => cell.is_blank()) { continue }
+  separator = separator_of(text, required)
+  var reader = csv.reader(text, separator), found = List<Row>()
+  names = read_header(edit reader)
+  check_header(names, required, optional, reader.line)
+  while next_filled_row(edit reader) {
+    if reader.row.size != names.size {
+      fail csv.ParseError { line: reader.line, kind: :wrong_cell_count }
+    }
+
     var cells = Map<Text, Text>()
-    for at, name in reader.names { cells[name] = reader.row[at].trim() }
+    for at, name in names { cells[name] = reader.row[at].trim() }
     found.push(Row { line: reader.line, cells, separator })
   }
 
   found
 }
 
-fn check_header(names: [Text], required: [Str], optional: [Str]) {
+fn next_filled_row(edit reader: csv.Reader) -> Bool {
+  while reader.next() {
+    if reader.row.any(cell => not cell.is_blank()) { return true }
+  }
+
+  false
+}
+
+fn read_header(edit reader: csv.Reader) -> List<Text> {
+  if next_filled_row(edit reader) { reader.row.map(name => name.trim().lower_ascii()) } else { [] }
+}
+
+const separators: [csv.Separator; 4] = [',', ';', '\t', '|']
+
+// A guess can be misled by blank rows, or by commas in another column's heading. So it only serves
+// to word the refusal of a file that lacks a column, whichever way it's split.
+fn separator_of(text: Str, required: [Str]) -> csv.Separator {
+  for separator in separators {
+    var reader = csv.reader(text, separator)
+    names = read_header(edit reader) catch csv.ParseError(_) { continue }
+    if required.all(column => names.any(name => name == column)) { return separator }
+  }
+
+  csv.guess_separator(text)
+}
+
+fn check_header(names: [Text], required: [Str], optional: [Str], line: Size) {
+  if (required + optional).any(column => names.count(name => name == column) > 1) {
+    fail csv.ParseError { line, kind: :duplicate_column }
+  }
+
   for column in required {
     if not names.any(name => name == column) {
       fail BadInput { message: "there's no column named {column}" }

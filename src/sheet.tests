@@ -40,11 +40,18 @@ test "three decimals are read where thousands would be out of range" {
   expect depths("name{separator}depth\na{separator}{cell}\n") == [1.25]
 }
 
+test "a row with a cell too few is refused, since its others may have shifted" {
+  expect refusal("name,depth,flag\na,1\n")
+    == "line 2: a row has a different number of cells than the header"
+}
+
 test "a faulty header is refused" {
   expect refusal("") == "there's no column named name"
   expect refusal("name\na\n") == "there's no column named depth"
   expect refusal("name,depth,aspect\n") == "the column aspect has to be named aspect_deg"
   expect refusal("name,depth,Depth\n").starts_with("line 1: ")
+  expect refusal("\nname,aspect_deg,depth,aspect_deg\n") == "line 2: two columns have the same name"
+  expect refusal("name;width\na;1,5\n") == "there's no column named depth"
 }
 
 // How spreadsheets around the world save a number. `is_usual` says whether the separator goes with
