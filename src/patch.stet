@@ -40,6 +40,12 @@ pub fn parse_layers(text: Str, terrain: Map<Text, Terrain>, start: Date) -> List
     every point in result { point.column.is_no_younger_than(start.day_number()) }
   }
 
+  // No point is dropped, or given another's terrain.
+  claim if succeeds {
+    result.map(point => point.name) == terrain.keys()
+      and every point in result { identical(terrain.get(point.name), some(point.terrain)) }
+  }
+
   var cores = Map<Text, List<ListedLayer>>()
   for row in sheet.rows(text, ["point", "kind", "formed", "thickness_cm"], ["density_kg_m3"]) {
     name = row.text("point")
@@ -83,6 +89,11 @@ fn stack(core: [ListedLayer], start: Date) -> Column {
 }
 
 fn parse_layer(row: Row) -> Layer {
+  // What was measured as snow or firn never passes for ice, whatever density is given or left out.
+  claim if succeeds {
+    (result.density >= 830_000) == (Kind.from_name(row.text("kind").lower_ascii()) is some(:ice))
+  }
+
   kind =
     Kind.from_name(row.text("kind").lower_ascii()) else fail row.misfit("kind", "snow, firn or ice")
   formed = Formed.parse(row.text("formed"))
