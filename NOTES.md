@@ -5,6 +5,11 @@
 - **How old is old ice?** It's taken to be at least 10 years old, which leaves out refrozen snow from recent winters. `--min-age` changes that.
 - **May bare ground be recommended?** Yes, where old ice has melted away, since its objects are left lying there. A point's layers are taken to reach the ground.
 - **Which rates?** The spec gives none for melting, packing, refreezing or decay. Those in README.md are typical values, and haven't been fitted to a real patch.
+- **Is refrozen old firn old ice?** It's taken to be, since refrozen water takes its layer's date. So the last of some 10-year-old firn can be listed as an exposure and walked, even where no ice was measured. It also counts as the point's first old ice, which lowers the score of the ice below: over the same ice from 4000 BC, firn from 2017 gave 34.5% of the finds and firn from 2018 gave 62.3%. The alternative is to count only ice that was measured as ice.
+- **How little is worth a visit?** Anything above nothing. So ground whose ice melted two years earlier can get a visit that saves "<0.1%". The alternative is a least share.
+- **Should a storm rule a day out?** Only snow does. A day of 2 °C with 90 mm of rain can be proposed, and its weather is printed beside it. The alternative is a limit on rain, or a margin above 2 °C.
+- **Do earlier visits count?** No, there's no way to give them. With `--survey-from`, `--visits` has to be what's left of the allowance, and points that were already walked are scored as if they hadn't been.
+- **Who reads `--csv`?** It's taken to be a map or a script, so it has commas, decimal points and no byte-order mark. Excel needs that mark to show names such as Søkket, and a Norwegian one expects semicolons.
 
 ## Rules that must always hold
 1. Layers stay in age order, with the oldest at the bottom.

@@ -75,7 +75,7 @@ All of this is proved for every run that finishes.
 
 **The layers**
 - They stay in age order, and none that was measured is later than the first day. Turning a written year into a day, and counting a layer's age in years, are only tested.
-- A layer that's listed as snow or firn never starts out as ice, whatever its density. No point is dropped or given another's terrain when its layers are read.
+- A row that lists snow or firn is never read as ice, whatever density it gives. No point is dropped or given another's terrain when its layers are read.
 - Each day begins with the layers that the day before left, or the first with those that were measured, and with any snowfall on top. The forecast's morning and evening name the layer that's really on top.
 - A layer that's still covered at the end of a day has lost nothing. Melting only removes whole layers from the top, and thins the next, and what it reports as melted is exactly that.
 - Each day, a point's water changes by exactly its snowfall less its runoff, and nothing runs off at 0 °C or below.
