@@ -120,7 +120,7 @@ fn parse_reading(row: Row) -> Reading? {
 // The dates in a file, and by day number, the readings of those that lack no value.
 data Listing { dates: Set<Date>, readings: Map<Int, Reading> }
 
-fn date_of(row: Row) -> Date {
+pub fn date_of(row: Row) -> Date {
   dating.parse_date(row.text("date")) else fail row.misfit("date", "a date such as 2027-06-30")
 }
 
