@@ -10,6 +10,7 @@ pub type Density = Int where 10_000 <= it <= solid_ice
 pub const solid_ice = 917_000
 const new_snow = 100_000
 const aged_snow = 200_000
+const unforeseen_snow = 400_000
 const settled_snow = 450_000
 const lightest_firn = 550_000
 const lightest_ice = 830_000
@@ -36,6 +37,13 @@ pub data Layer { formed: Formed, grams: Grams, density: Density } where grams > 
 pub fn Layer.kind(self) -> Kind { kind_of(@density) }
 
 pub fn Layer.thickness_cm(self) -> F64 { 100.0 * F64(@grams) / F64(@density) }
+
+// Depths are matched in whole nanometres, which add up exactly. A gram is over 1,000 of them.
+pub type Nanometres = Int where it >= 0
+
+const nanometres_per_metre = 1_000_000_000
+
+fn Layer.thickness_nm(self) -> Nanometres { @grams * nanometres_per_metre / @density }
 
 // The bottom layer comes first.
 pub type Column { pub readonly layers: List<Layer> = [] }
@@ -208,4 +216,27 @@ pub fn Column.refreeze(edit self, meltwater: Grams) -> Grams {
   }
 
   draining + freezing
+}
+
+// Makes the layers from `base` up as deep as `depth`, to the nearest gram. An excess comes off the
+// top, and a shortfall goes on as snow from `today`. Any depth above 0 leaves at least a gram.
+pub fn Column.set_depth(edit self, base: Size, depth: Nanometres, today: Formed) {
+  proved require base <= @layers.size, @is_no_younger_than(today.day)
+
+  var kept = base, unfilled = depth
+  while kept < @layers.size and @layers[kept].thickness_nm() <= unfilled {
+    unfilled -= @layers[kept].thickness_nm()
+    kept += 1
+  }
+
+  (formed, density) = if kept < @layers.size {
+    (@layers[kept].formed, @layers[kept].density)
+  } else {
+    (today, unforeseen_snow)
+  }
+
+  nearest = (unfilled * density + nanometres_per_metre / 2) / nanometres_per_metre
+  grams = if kept == base and depth > 0 { max(nearest, 1) } else { nearest }
+  @layers.truncate(kept)
+  if grams > 0 { @lay(Layer { formed, grams, density }) }
 }

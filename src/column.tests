@@ -97,3 +97,40 @@ test "water that finds no pores runs off" {
   expect bare.refreeze(10_000) == 10_000
   expect thin.refreeze(10_000) == 10_000 - 517
 }
+
+const centimetre = 10_000_000
+const today = Formed.in_year(2027)
+
+// There's 10 cm of each.
+fn ice_firn_and_snow() -> Column { stacked([(:ice, 90_000), (:firn, 65_000), (:snow, 40_000)]) }
+
+fn corrected(depth_cm: Size) -> Column {
+  var column = ice_firn_and_snow()
+  column.set_depth(1, depth_cm * centimetre, today)
+  column
+}
+
+test "an excess comes off the top downwards, and stops at the base" {
+  expect corrected(15) == stacked([(:ice, 90_000), (:firn, 65_000), (:snow, 20_000)])
+  expect corrected(10) == stacked([(:ice, 90_000), (:firn, 65_000)])
+  expect corrected(2) == stacked([(:ice, 90_000), (:firn, 13_000)])
+  expect corrected(0) == stacked([(:ice, 90_000)])
+}
+
+test "a shortfall goes on top as today's snow" {
+  expect corrected(25).layers
+    == ice_firn_and_snow().layers + [Layer { formed: today, grams: 20_000, density: 400_000 }]
+}
+
+test "a depth that's right to the gram changes nothing" {
+  var column = ice_firn_and_snow()
+  column.set_depth(1, 20 * centimetre + each(-1, 0, 1), today)
+  expect column == ice_firn_and_snow()
+}
+
+test "the least depth leaves a gram, on ice or on the ground" {
+  var covered = ice_firn_and_snow(), ground = Column.new()
+  covered.set_depth(1, 1, today)
+  ground.set_depth(0, 1, today)
+  expect amounts(covered.layers) == [90_000, 1] and amounts(ground.layers) == [1]
+}
