@@ -1,8 +1,9 @@
 // Runs a point's layers through the weather, and records what lies on top each day.
 import time { Date }
 import ./climate { Climate, snowfall }
-import ./column { Column, Grams, Heat, Layer, is_packed_from, total_grams }
+import ./column { Column, Grams, Heat, Layer, Nanometres, is_packed_from, total_grams }
 import ./dating { Formed }
+import ./field_log { CoverCm, Entry }
 import ./patch { Point }
 import ./weather { Weather }
 
@@ -16,10 +17,12 @@ pub table Surface | label: Str  | is_cover: Bool {
   ground          | "ground"    | false
 }
 
-// One day at one point. Snow falls before the morning, and melt comes before the evening.
+// One day at one point. Snow falls before the morning. Melt, and then any correction to a measured
+// depth, come before the evening.
 pub type PointDay {
   pub readonly snowfall: Grams,
   pub readonly morning: Surface,
+  pub readonly predicted: Surface,  // The evening before any correction.
   pub readonly evening: Surface,
   // What lies on the old ice in the evening, or on the ground if there's none.
   pub readonly cover_cm: F64,
@@ -27,6 +30,7 @@ pub type PointDay {
   pub readonly finds: F64,
   // The layers themselves, from the bottom up. Only claims read them, so they take no memory.
   pub readonly morning_layers: ProofOnly<List<Layer>>,
+  pub readonly predicted_layers: ProofOnly<List<Layer>>,
   pub readonly evening_layers: ProofOnly<List<Layer>>,
 }
   claim if @snowfall > 0 { @morning is :snow }
@@ -44,6 +48,7 @@ pub data Forecast {
   days: List<PointDay>,
   exposures: List<Exposure>,
   has_old_ice_left: Bool,
+  predicted_cm: Map<Int, F64>,  // On each day in the field log, the cover before any correction.
 }
 
 // The oldest ice that has come to the surface by the end of that day.
@@ -230,6 +235,7 @@ fn record_day(
   claim column.is_no_younger_than(date.day_number())
   claim result.snowfall == snow and result.evening_layers == column.layers
   claim result.follows(old column.layers, date, min_age)
+  claim result.predicted_layers == result.evening_layers
   claim total_grams(result.evening_layers) <= total_grams(old column.layers) + snow
   claim if heat.warmth == 0 and heat.sunlight == 0 {
     result.evening_layers == result.morning_layers
@@ -239,12 +245,7 @@ fn record_day(
   claim (old exposures).is_prefix_of(exposures)
   claim every at in old exposures.size..exposures.size {
     exposures[at].date == date
-      and has_old_ice(
-        uncovered(result.morning_layers, result.evening_layers),
-        exposures[at].formed,
-        date,
-        min_age,
-      )
+      and has_old_ice(result.uncovered_layers(), exposures[at].formed, date, min_age)
   }
 
   claim result.is_accounted_for(exposures, date, min_age)
@@ -254,19 +255,58 @@ fn record_day(
 
   turnover = pass_day(edit column, date, snow, heat)
   evening_top: Layer? = column.layers.last()
+  evening = surface_of(evening_top, date, min_age)
   PointDay {
     snowfall: snow,
     morning: surface_of(turnover.morning_top, date, min_age),
-    evening: surface_of(evening_top, date, min_age),
+    predicted: evening,
+    evening,
     cover_cm: cover_cm(column.layers, date, min_age),
     finds: note_finds(edit exposures, turnover.melted, evening_top, date, min_age),
     morning_layers: turnover.morning_layers,
+    predicted_layers: proof_only(column.layers),
     evening_layers: proof_only(column.layers),
   }
 }
 
-// Ice is old once it's `min_age` years old.
-pub fn run(point: Point, weather: Weather, climate: Climate, min_age: Int) -> Forecast {
+// Rounds up, so that only 0 means no cover.
+fn nanometres_in(depth_cm: CoverCm) -> Nanometres {
+  (depth_cm * 10_000_000.0).ceil().to_int(low: 0) else panic("a cover is at most 100 m deep")
+}
+
+// Gives the evening the cover that was measured. What the day has melted and exposed stands.
+fn PointDay.correct(
+  edit self,
+  edit column: Column,
+  edit exposures: List<Exposure>,
+  measured_cm: CoverCm,
+  date: Date,
+  min_age: Int,
+) {
+  proved require min_age >= 1
+  proved require get_older(exposures), end_by(exposures, date.day_number())
+  proved require column.is_no_younger_than(date.day_number())
+
+  top_old_ice = column.layers.find_last_where(layer => is_old_ice(layer, date, min_age))
+  base = if top_old_ice is some(at) { at + 1 } else { 0 }
+  column.set_depth(base, nanometres_in(measured_cm), Formed.on(date))
+
+  top: Layer? = column.layers.last()
+  @evening = surface_of(top, date, min_age)
+  @cover_cm = cover_cm(column.layers, date, min_age)
+  @finds += note_finds(edit exposures, [], top, date, min_age)
+  @evening_layers = proof_only(column.layers)
+}
+
+// `logged` has the point's entries in the field log, by day. Ice is old once it's `min_age` years
+// old.
+pub fn run(
+  point: Point,
+  logged: Map<Int, Entry>,
+  weather: Weather,
+  climate: Climate,
+  min_age: Int,
+) -> Forecast {
   proved require point.column.is_no_younger_than(weather.first_date().day_number())
   proved require min_age >= 1
   claim result.name == point.name and result.days.size == weather.days.size
@@ -276,17 +316,22 @@ pub fn run(point: Point, weather: Weather, climate: Climate, min_age: Int) -> Fo
 
   claim is_history_of(result.days, point, weather, min_age)
 
-  // The point gains no more than falls on it, and loses nothing in a frost.
+  // Only a measured depth makes the evening differ from what was predicted.
   claim every at, day in result.days {
-    total_grams(day.evening_layers)
+    if logged.get(at)?.cover_cm is none { day.evening_layers == day.predicted_layers }
+  }
+
+  // Otherwise the point gains no more than falls on it, and loses nothing in a frost.
+  claim every at, day in result.days {
+    total_grams(day.predicted_layers)
       <= total_grams(layers_before(point, result.days, at)) + day.snowfall
   }
 
   claim every at, day in result.days {
-    if weather.days[at].reading.temp_c <= 0.0 { day.evening_layers == day.morning_layers }
+    if weather.days[at].reading.temp_c <= 0.0 { day.predicted_layers == day.morning_layers }
   }
 
-  // Snow from an earlier day still covers the point, until there's been a thaw.
+  // Snow from an earlier day still covers the point, until it's thawed or measured away.
   claim every at, day in result.days {
     every fell in 0..at + 1 {
       if is_unthawed(result.days, weather, fell, at) { day.morning is :snow | :firn }
@@ -302,17 +347,26 @@ pub fn run(point: Point, weather: Weather, climate: Climate, min_age: Int) -> Fo
 
   // Old ice that's on top in the morning can't melt without giving finds.
   claim every day in result.days {
-    if day.morning is :old_ice and day.evening_layers != day.morning_layers { day.finds > 0.0 }
+    if day.morning is :old_ice and day.predicted_layers != day.morning_layers { day.finds > 0.0 }
   }
 
   var column = copy point.column, days = List<PointDay>(), exposures = List<Exposure>()
+  var predicted_cm = Map<Int, F64>()
   for at, day in weather.days {
     invariant column.layers == layers_before(point, days, at)
     invariant get_older(exposures) and end_by(exposures, weather.first_date().day_number() + at)
 
     snow = snowfall(day.reading, point.terrain)
     heat = climate.heat(day, point.terrain)
-    days.push(record_day(edit column, edit exposures, day.date, snow, heat, min_age))
+    var today = record_day(edit column, edit exposures, day.date, snow, heat, min_age)
+    if logged.get(at) is some(entry) {
+      predicted_cm[at] = today.cover_cm
+      if entry.cover_cm is some(measured_cm) {
+        today.correct(edit column, edit exposures, measured_cm, day.date, min_age)
+      }
+    }
+
+    days.push(today)
   }
 
   prove every at, day in days {
@@ -324,5 +378,5 @@ pub fn run(point: Point, weather: Weather, climate: Climate, min_age: Int) -> Fo
   }
 
   has_old_ice_left = column.layers.any(layer => is_old_ice(layer, weather.last_date(), min_age))
-  Forecast { name: point.name, days, exposures, has_old_ice_left }
+  Forecast { name: point.name, days, exposures, has_old_ice_left, predicted_cm }
 }

@@ -1,4 +1,4 @@
-import ./samples { Sky, forecast_of }
+import ./samples { Sky, forecast_of, measured }
 
 fn bare_days(forecast: Forecast) -> List<Bool> { forecast.days.map(day => day.is_bare()) }
 
@@ -69,4 +69,72 @@ test "exposures only get older, in any weather" (skies: List<Sky>) {
 test "the last of some old firn can refreeze into old ice" {
   forecast = forecast_of(["firn,1600,7", "ice,300,9"], [:heatwave])
   expect events(forecast) == ["2027-07-01 AD 1600"]
+}
+
+fn covers(forecast: Forecast) -> List<Text> { forecast.days.map(day => day.cover_cm.to_fixed(1)) }
+
+test "a depth corrects the evening after its melt, and later days go on from there" {
+  // A thaw takes 2.5 cm of this snow, and what refreezes adds no depth.
+  layers = ["snow,2027,20", "ice,1650,100"]
+  forecast = forecast_of(layers, [:thaw, :thaw, :thaw], log: [(0, measured(30.0))])
+  expect covers(forecast) == ["30.0", "27.4", "24.8"]
+  expect forecast.predicted_cm.map((day, cm) => (day, cm.to_fixed(1))) == [(0, "17.4")]
+}
+
+test "old ice that a correction uncovers is exposed that day, even in a frost" {
+  layers = ["snow,2027,20", "firn,2024,20", "ice,2020,20", "ice,1927,100"]
+  forecast = forecast_of(layers, [:frost, :frost, :frost], log: [(1, measured(0.0))])
+  expect events(forecast) == ["2027-07-02 AD 1927"]
+  expect forecast.days.map(day => day.finds) == [0.0, 100.0, 0.0]
+  expect bare_days(forecast) == [false, false, true]
+}
+
+test "a depth of 0 takes no old ice, and nothing from under it" {
+  layers = ["snow,2027,9", "ice,1650,1", "firn,1600,9", "ice,300,9"]
+  forecast = forecast_of(layers, [:frost, :frost], log: [(0, measured(0.0)), (1, measured(0.0))])
+  expect events(forecast) == ["2027-07-01 AD 1650"]
+  expect forecast.days[1].evening == :old_ice
+}
+
+test "measured snow undoes no melting, exposure or finds, and lies until a thaw" {
+  layers = ["ice,1650,2", "ice,300,2"]
+  skies: [Sky; 4] = [:heatwave, :frost, :frost, :heatwave]
+  plain = forecast_of(layers, skies)
+  forecast = forecast_of(layers, skies, log: [(0, measured(5.0))])
+  expect forecast.exposures == plain.exposures and forecast.days[0].finds == plain.days[0].finds
+  expect forecast.days.map(day => day.evening) == [:snow, :snow, :snow, :ground]
+}
+
+test "old ice that's on top until the correction is still exposed" {
+  forecast = forecast_of(["ice,1927,100"], [:frost], log: [(0, measured(5.0))])
+  expect events(forecast) == ["2027-07-01 AD 1927"] and forecast.days[0].finds == 100.0
+  expect bare_days(forecast) == [false]
+}
+
+test "the least depth is still a cover" {
+  layers = each(["snow,2027,9", "ice,1650,9"], ["ice,1650,9", "ice,300,9"])
+  forecast = forecast_of(layers, [:frost], log: [(0, measured(each(0.01, 1e-9, 5e-324)))])
+  expect forecast.days[0].evening == :snow
+}
+
+// Drawn from the whole range, a depth would hardly ever be less than predicted.
+table Scale | factor: F64 {
+  deep      | 1.0
+  shallow   | 0.001
+  bare      | 0.0
+}
+
+test "each measured evening has the cover that was measured" (days: [(Sky, CoverCm?, Scale); 12]) {
+  var log = List<(Int, Entry)>()
+  for at, (_, depth, scale) in days {
+    if depth is some(cm) { log.push((at, measured(cm * scale.factor))) }
+  }
+
+  layers = ["snow,2027,3", "ice,2020,1", "ice,1650,2", "firn,1600,2", "ice,300,9"]
+  forecast = forecast_of(layers, days.map(day => day.0), log: log)
+  for (at, entry) in log {
+    depth = entry.cover_cm else panic("each entry has one")
+    expect (forecast.days[at].cover_cm - depth).abs() < 0.01
+    expect forecast.days[at].evening.is_cover == (depth > 0.0)
+  }
 }

@@ -39,8 +39,9 @@ pub spec fn is_evening_after(morning: [Layer], evening: [Layer]) -> Bool {
 // Whether a day carries on from last night's layers, and names the ones that are really on top.
 pub spec fn PointDay.follows(self, night: [Layer], date: Date, min_age: Int) -> Bool {
   is_morning_after(night, @morning_layers, @snowfall, date)
-    and is_evening_after(@morning_layers, @evening_layers)
+    and is_evening_after(@morning_layers, @predicted_layers)
     and is_on_top(@morning, @morning_layers, date, min_age)
+    and is_on_top(@predicted, @predicted_layers, date, min_age)
     and is_on_top(@evening, @evening_layers, date, min_age)
 }
 
@@ -55,13 +56,24 @@ pub spec fn is_history_of(days: [PointDay], point: Point, weather: Weather, min_
   }
 }
 
-// Whether snow that settled on the day `fell` has met only frost before the day `at`. After four
-// years of that, it's on its way to being ice.
+// Whether snow that was new on the morning of `fell` has met only frost before the day `at`, and no
+// correction has taken anything off. After four years of that, it's on its way to being ice.
 pub spec fn is_unthawed(days: [PointDay], weather: Weather, fell: Int, at: Int) -> Bool {
   0 <= fell <= at < min(days.size, weather.days.size)
     and at - fell <= 4 * 366
-    and days[fell].snowfall > 0
-    and every between in fell..at { weather.days[between].reading.temp_c <= 0.0 }
+    and (days[fell].snowfall > 0 or fell > 0 and days[fell - 1].has_added_snow())
+    and every between in fell..at {
+      weather.days[between].reading.temp_c <= 0.0
+        and (days[between].evening_layers == days[between].predicted_layers
+          or days[between].has_added_snow())
+    }
+}
+
+// Whether a correction laid snow on top.
+pub spec fn PointDay.has_added_snow(self) -> Bool {
+  @evening_layers.size > @predicted_layers.size
+    and @evening_layers.last() is some(top)
+    and top.density == 400_000
 }
 
 // The layers that had nothing over them at some time of the day: those that had gone by the
@@ -69,6 +81,12 @@ pub spec fn is_unthawed(days: [PointDay], weather: Weather, fell: Int, at: Int) 
 pub spec fn uncovered(morning: [Layer], evening: [Layer]) -> [Layer] {
   top = max(evening.size - 1, 0)
   morning[min(top, morning.size)..] + evening[top..]
+}
+
+// What a correction takes off is only cover, so it adds just the layer that it leaves on top.
+pub spec fn PointDay.uncovered_layers(self) -> [Layer] {
+  uncovered(@morning_layers, @predicted_layers)
+    + @evening_layers[max(@evening_layers.size - 1, 0)..]
 }
 
 // Whether one of the layers is old ice from that time.
@@ -85,7 +103,7 @@ pub spec fn PointDay.is_accounted_for(
   date: Date,
   min_age: Int,
 ) -> Bool {
-  layers = uncovered(@morning_layers, @evening_layers)
+  layers = @uncovered_layers()
   (@finds == 0.0 or any layer in layers { counts_as_old_ice(layer, date, min_age) })
     and every layer in layers {
       if counts_as_old_ice(layer, date, min_age) { is_listed(exposures, layer.formed, date) }
@@ -108,12 +126,7 @@ pub spec fn has_happened(
 ) -> Bool {
   at = exposure.date.day_number() - weather.first_date().day_number()
   0 <= at < days.size
-    and has_old_ice(
-      uncovered(days[at].morning_layers, days[at].evening_layers),
-      exposure.formed,
-      exposure.date,
-      min_age,
-    )
+    and has_old_ice(days[at].uncovered_layers(), exposure.formed, exposure.date, min_age)
 }
 
 pub spec fn get_older(exposures: [Exposure]) -> Bool {

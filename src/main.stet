@@ -152,7 +152,7 @@ fn outlook_of(options: Options, points: [Point], season: Weather) -> Outlook {
 
   limits = limits_of(options, season, points.size)
   climate = Climate(options.latitude, options.melt_factor)
-  forecasts = points.map(point => forecast.run(point, season, climate, options.min_age))
+  forecasts = points.map(point => forecast.run(point, Map(), season, climate, options.min_age))
   visits = survey.plan(forecasts, limits)
   Outlook { limits, forecasts, visits }
 }

@@ -297,7 +297,7 @@ fn Season.forecasts(self) -> List<Forecast> {
   season = weather.parse(@weather_csv())
   points = patch.parse_layers(mixed_layers, patch.parse_terrain(mixed_points), @date(0))
   climate = Climate(61.6, 1.0)
-  points.map(point => forecast.run(point, season, climate, 10))
+  points.map(point => forecast.run(point, Map(), season, climate, 10))
 }
 
 fn Season.walks(self, forecasts: [Forecast]) -> List<Walk> {

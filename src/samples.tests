@@ -1,6 +1,7 @@
 // Forecasts for tests, at a point so far south that July has no sun. Only warmth melts it.
 import time { Date }
 import ./climate { Climate }
+import ./field_log { CoverCm, Entry }
 import ./forecast { Forecast }
 import ./patch
 import ./weather { Day, Reading, Weather }
@@ -34,8 +35,16 @@ pub fn weather_of(skies: [Sky]) -> Weather {
 
 const sunless = Climate(-90.0, 1.0)
 
-// Each layer is written as "kind,formed,thickness_cm", from the surface down.
-pub fn forecast_of(layers: [Str], skies: [Sky], name: Str = "A", min_age: Int = 10) -> Forecast {
+pub fn measured(cover_cm: CoverCm) -> Entry { Entry { is_walked: false, cover_cm } }
+
+// Each layer is written as "kind,formed,thickness_cm", from the surface down. The log is by day.
+pub fn forecast_of(
+  layers: [Str],
+  skies: [Sky],
+  name: Str = "A",
+  min_age: Int = 10,
+  log: [(Int, Entry)] = [],
+) -> Forecast {
   rows = layers.map(layer => "{name},{layer}\n").join("")
   points = {
     terrain = patch.parse_terrain("point,slope_deg,shade,drift\n{name},0,0,1\n")
@@ -44,5 +53,5 @@ pub fn forecast_of(layers: [Str], skies: [Sky], name: Str = "A", min_age: Int = 
     panic("{e.message}")
   }
 
-  forecast.run(points[0], weather_of(skies), sunless, min_age)
+  forecast.run(points[0], Map.of_pairs(log), weather_of(skies), sunless, min_age)
 }

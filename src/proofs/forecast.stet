@@ -12,10 +12,10 @@ proof fn unthawed_snow_is_on_top(
   require is_history_of(days, point, weather, min_age), is_unthawed(days, weather, fell, at)
 
   require every i, day in days {
-    if weather.days[i].reading.temp_c <= 0.0 { day.evening_layers == day.morning_layers }
+    if weather.days[i].reading.temp_c <= 0.0 { day.predicted_layers == day.morning_layers }
   }
 
-  claim days[at].morning_layers.last() is some(top) and top.density <= 450_000 + 200 * (at - fell)
+  claim days[at].morning_layers.last() is some(top) and top.density <= 450_200 + 200 * (at - fell)
   claim days[at].morning is :snow | :firn
   decreases at - fell
 
