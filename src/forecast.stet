@@ -28,6 +28,7 @@ pub type PointDay {
   pub readonly cover_cm: F64,
   // A score for the objects that came out of the ice. It only serves to compare points and days.
   pub readonly finds: F64,
+  pub readonly was_walked: Bool = false,  // According to the field log.
   // The layers themselves, from the bottom up. Only claims read them, so they take no memory.
   pub readonly morning_layers: ProofOnly<List<Layer>>,
   pub readonly predicted_layers: ProofOnly<List<Layer>>,
@@ -38,6 +39,9 @@ pub type PointDay {
 
 // Whether old ice, or the ground that it has left, can be searched all day.
 pub fn PointDay.is_bare(self) -> Bool { not @morning.is_cover and not @evening.is_cover }
+
+// Whether the team has picked up all that lay there. A walk over a cover picks up nothing.
+pub fn PointDay.was_cleared(self) -> Bool { @was_walked and not @evening.is_cover }
 
 // Ice came to the surface that's older than any before it at that point.
 pub data Exposure { date: Date, formed: Formed }
@@ -361,6 +365,7 @@ pub fn run(
     var today = record_day(edit column, edit exposures, day.date, snow, heat, min_age)
     if logged.get(at) is some(entry) {
       predicted_cm[at] = today.cover_cm
+      today.was_walked = entry.is_walked
       if entry.cover_cm is some(measured_cm) {
         today.correct(edit column, edit exposures, measured_cm, day.date, min_age)
       }

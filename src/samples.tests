@@ -35,6 +35,8 @@ pub fn weather_of(skies: [Sky]) -> Weather {
 
 const sunless = Climate(-90.0, 1.0)
 
+pub fn walked(cover_cm: CoverCm? = none) -> Entry { Entry { is_walked: true, cover_cm } }
+
 pub fn measured(cover_cm: CoverCm) -> Entry { Entry { is_walked: false, cover_cm } }
 
 // Each layer is written as "kind,formed,thickness_cm", from the surface down. The log is by day.

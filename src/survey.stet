@@ -1,13 +1,23 @@
 // Chooses the days on which to visit the patch, and the points to walk on each.
 //
 // Finds pile up at a point as its old ice melts, and decay as they lie there. Walking the point
-// saves what's lying there. The plan tries to save as much as it can.
+// saves what's lying there. The plan tries to save as much as it can of what the walks in the field
+// log have left.
 import ./forecast { Forecast }
 
 part proofs/survey
 
 // Days are positions in the weather, and points are positions in the forecasts.
-pub data Limits { visits: Size, points_per_visit: Size, first_day: Size, half_life_days: F64 }
+pub data Limits {
+  visits: Size,  // The whole season's allowance.
+  visits_made: Size = 0,
+  points_per_visit: Size,
+  first_day: Size,
+  half_life_days: F64,
+}
+
+// Having made too many is no error.
+pub fn Limits.visits_left(self) -> Size { max(@visits - @visits_made, 0) }
 
 // A move has to gain more than rounding could, or two equal days might swap for ever.
 const worth_moving = 1.0001
@@ -108,7 +118,7 @@ fn lying_finds(forecast: Forecast, is_walked: [Bool], survival: Survival) -> Lis
 
     pile = pile * survival + day.finds
     lying[at] = pile
-    if is_walked[at] { pile = 0.0 }
+    if is_walked[at] or day.was_cleared() { pile = 0.0 }
   }
 
   lying
@@ -319,7 +329,7 @@ fn ranked(visit: Visit, lying: [List<F64>]) -> Visit {
 // Returns the visits in date order.
 pub fn plan(forecasts: [Forecast], limits: Limits) -> List<Visit> {
   proved require cover_the_same_days(forecasts)
-  claim result.size <= limits.visits
+  claim result.is_empty() or limits.visits_made + result.size <= limits.visits
   claim every visit in result { is_allowed(visit, forecasts, limits) }
 
   // No day has two visits, and no visit is spent on walking nothing.
@@ -327,7 +337,9 @@ pub fn plan(forecasts: [Forecast], limits: Limits) -> List<Visit> {
   claim every visit in result { visit.stops.size > 0 }
 
   // The team is sent out if there's anything to pick up.
-  claim if limits.visits > 0 and limits.points_per_visit > 0 and result.is_empty() {
+  claim if limits.visits > limits.visits_made
+      and limits.points_per_visit > 0
+      and result.is_empty() {
     every point, forecast in forecasts {
       every day in limits.first_day..forecast.days.size {
         not is_worth_walking(forecasts, point, day)
@@ -337,7 +349,7 @@ pub fn plan(forecasts: [Forecast], limits: Limits) -> List<Visit> {
 
   var visits = List<Visit>(), ledger = Ledger(forecasts, limits.daily_survival())
   spec untouched = ledger
-  while visits.size < limits.visits {
+  while visits.size < limits.visits_left() {
     invariant ledger.tracks(visits, forecasts)
     invariant if visits.is_empty() { identical(ledger, untouched) }
 

@@ -1,4 +1,6 @@
-import ./samples { Sky, forecast_of }
+import arrays
+import ./field_log { Entry }
+import ./samples { Sky, forecast_of, walked }
 
 const one_visit = Limits { visits: 1, points_per_visit: 9, first_day: 0, half_life_days: 2.0 }
 
@@ -10,11 +12,11 @@ fn outline(forecasts: [Forecast], limits: Limits) -> List<Text> {
 
 fn bare_ice(skies: [Sky]) -> List<Forecast> { [forecast_of(["ice,1650,900"], skies)] }
 
-fn three_points(skies: [Sky]) -> List<Forecast> {
+fn three_points(skies: [Sky], logs: [List<(Int, Entry)>; 3] = [[], [], []]) -> List<Forecast> {
   [
-    forecast_of(["ice,1650,900"], skies, "A"),
-    forecast_of(["snow,2027,9", "ice,4000 BC,900"], skies, "B"),
-    forecast_of(["ice,300,7"], skies, "C"),
+    forecast_of(["ice,1650,900"], skies, "A", log: logs[0]),
+    forecast_of(["snow,2027,9", "ice,4000 BC,900"], skies, "B", log: logs[1]),
+    forecast_of(["ice,300,7"], skies, "C", log: logs[2]),
   ]
 }
 
@@ -61,7 +63,29 @@ test "ground is searched where old ice has melted away, and nowhere else" {
   expect outline(forecasts, one_visit) == ["1 B"]
 }
 
-// Follows each day's finds by itself, to the first walk that comes after it.
+test "only what's left of the allowance is proposed" {
+  (visits_made, expected) = each((0, 3), (2, 1), (3, 0), (4, 0))
+  forecasts = bare_ice(List.filled(5, Sky.heatwave))
+  expect plan(forecasts, Limits { ..one_visit, visits: 3, visits_made }).size == expected
+}
+
+// The plan after a walk on the first day, when all of the season's finds emerge.
+fn plan_after(walk: Entry, skies: [Sky]) -> List<Text> {
+  forecast = forecast_of(["ice,1650,1"], skies, log: [(0, walk)])
+  outline([forecast], Limits { ..one_visit, first_day: 1 })
+}
+
+test "a walk on old ice or the ground picks up everything, with that day's finds" {
+  expect plan_after(walked(), [:heatwave, :frost]).is_empty()
+  expect plan_after(walked(0.0), [:snow, :frost]).is_empty()
+}
+
+test "a walk over a cover picks up nothing" {
+  expect plan_after(walked(1.0), [:heatwave, :heatwave, :frost]) == ["2 A"]
+}
+
+// Follows each day's finds by itself, to the first walk that comes after it. If that's a walk in
+// the log that picks them up, the plan saves none of them.
 fn modelled_savings(visits: [Visit], forecasts: [Forecast], half_life_days: F64) -> F64 {
   var saved = 0.0
   for point, forecast in forecasts {
@@ -69,6 +93,12 @@ fn modelled_savings(visits: [Visit], forecasts: [Forecast], half_life_days: F64)
       visits.filter(visit => visit.stops.any(stop => stop.point == point)).map(visit => visit.day)
     for emerged, day in forecast.days {
       walk = walks.filter(walk => walk >= emerged).min() else continue
+      if forecast.days[emerged..walk].any(
+        past => past.was_walked and past.evening is :old_ice | :ground
+      ) {
+        continue
+      }
+
       saved += day.finds / F64(2.0).pow(F64(walk - emerged) / half_life_days)
     }
   }
@@ -93,6 +123,23 @@ test "a plan saves what it says, on separate days and in walking order" (
     expect Set.of(visit.stops.map(stop => stop.point)).size == visit.stops.size > 0
     expect visit.stops.map(stop => -stop.finds).is_sorted()
   }
+}
+
+type Centimetres = Int where 0 <= it <= 3
+
+test "a plan after a log saves what it says of what remains" (
+  skies: [Sky; 12],
+  trips: [[(Bool, Centimetres?); 5]; 3],
+  visits: Few,
+) {
+  logs = arrays.map(trips, days => List.filled_by(days.size, at => {
+    (at, Entry { is_walked: days[at].0, cover_cm: days[at].1.map(cm => F64(cm)) })
+  }))
+
+  forecasts = three_points(skies, logs)
+  planned = plan(forecasts, Limits { ..one_visit, visits, first_day: 5 })
+  expect (planned.sum(visit => visit.finds()) - modelled_savings(planned, forecasts, 2.0)).abs()
+    < 1e-6
 }
 
 fn walk_on(day: Size, forecasts: [Forecast]) -> Visit {

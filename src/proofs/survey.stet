@@ -2,13 +2,20 @@
 // finds lying at its first stop, and no later step can take them from it.
 part of survey
 
+// Whether the log has a walk on that day, with no cover in the evening.
+pub spec fn was_picked_up(forecast: Forecast, day: Int) -> Bool {
+  0 <= day < forecast.days.size
+    and forecast.days[day].was_walked
+    and forecast.days[day].evening is :old_ice | :ground
+}
+
 // What `lying_finds` works out for one day.
 spec fn lying_on(forecast: Forecast, is_walked: [Bool], survival: Survival, day: Int) -> F64 {
   claim result >= 0.0
   claim if 0 <= day < forecast.days.size and forecast.days[day].finds > 0.0 { result > 0.0 }
 
   if day < 0 or day >= forecast.days.size { return 0.0 }
-  left = if is_walked.get(day - 1) == true {
+  left = if is_walked.get(day - 1) == true or was_picked_up(forecast, day - 1) {
     0.0
   } else {
     lying_on(forecast, is_walked, survival, day - 1)
@@ -19,7 +26,7 @@ spec fn lying_on(forecast: Forecast, is_walked: [Bool], survival: Survival, day:
 
 // What's still lying there from the day before.
 spec fn left_for(forecast: Forecast, is_walked: [Bool], survival: Survival, day: Int) -> F64 {
-  if is_walked.get(day - 1) == true {
+  if is_walked.get(day - 1) == true or was_picked_up(forecast, day - 1) {
     0.0
   } else {
     lying_on(forecast, is_walked, survival, day - 1)
