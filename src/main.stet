@@ -1,4 +1,4 @@
-// Reads the command line and the three files, and prints the result.
+// Reads the command line and the files, and prints the result.
 import cli
 import io
 import system
@@ -7,6 +7,7 @@ import ./calendar
 import ./climate { Climate, snowfall }
 import ./column { Layer }
 import ./daily
+import ./field_log { FieldLog }
 import ./forecast { Forecast, counts_as_old_ice, is_history_of, is_unthawed }
 import ./patch { Point }
 import ./report
@@ -25,7 +26,8 @@ data Options {
   points: cli.File,  // CSV of point, slope_deg, shade, drift and perhaps aspect_deg
   layers: cli.File,  // CSV of point, kind, formed, thickness_cm and perhaps density_kg_m3
   weather: cli.File,  // CSV of date, temp_c, precip_mm and sunshine_h
-  visits: Size,  // the most days that the team can spend on the patch
+  visits: Size,  // the most days that the team can spend on the patch, in the whole season
+  log: cli.File?,  // CSV of date, point, walked and perhaps cover_cm, from the trips so far
   points_per_visit: Points?,  // the most points that it can walk in a day, if not all
   survey_from: Date?,  // propose no day before this one
   half_life: HalfLife = 14.0,  // half of the exposed objects are lost in this time
@@ -41,6 +43,7 @@ Options is cli.Cli {
   points as "POINTS",
   layers as "LAYERS",
   weather as "WEATHER",
+  log as "--log FILE",
   survey_from as "--survey-from DATE",
   half_life as "--half-life DAYS",
   start as "--start DATE",
@@ -70,15 +73,20 @@ spec fn Options.is_open(self, date: Date) -> Bool {
   if @survey_from is some(from) { from.day_number() <= date.day_number() } else { true }
 }
 
-fn limits_of(options: Options, season: Weather, point_count: Size) -> Limits {
+fn limits_of(options: Options, log: FieldLog, season: Weather, point_count: Size) -> Limits {
   claim fails == (options.survey_from is some(date) and date > season.last_date())
-  claim if succeeds { result.visits == options.visits }
+  claim if succeeds {
+    result.visits == options.visits and result.visits_made == log.visit_days.size
+  }
+
   claim if succeeds {
     result.points_per_visit == (options.points_per_visit else point_count)
   }
 
   claim if succeeds {
-    every at, day in season.days { (at >= result.first_day) == options.is_open(day.date) }
+    every at, day in season.days {
+      (at >= result.first_day) == (options.is_open(day.date) and at >= log.first_open_day)
+    }
   }
 
   from = max(options.survey_from else season.first_date(), season.first_date())
@@ -91,8 +99,9 @@ fn limits_of(options: Options, season: Weather, point_count: Size) -> Limits {
 
   Limits {
     visits: options.visits,
+    visits_made: log.visit_days.size,
     points_per_visit: options.points_per_visit else point_count,
-    first_day: time.days_between(season.first_date(), from),
+    first_day: max(time.days_between(season.first_date(), from), log.first_open_day),
     half_life_days: options.half_life,
   }
 }
@@ -106,7 +115,7 @@ spec fn is_searchable(layers: [Layer], date: Date, min_age: Int) -> Bool {
 
 // These claims put the team's rules in terms of what the team gave us, so that a value can't be
 // swapped or dropped on its way to the forecast or the plan.
-fn outlook_of(options: Options, points: [Point], season: Weather) -> Outlook {
+fn outlook_of(options: Options, points: [Point], log: FieldLog, season: Weather) -> Outlook {
   proved require every point in points {
     point.column.is_no_younger_than(season.first_date().day_number())
   }
@@ -118,7 +127,10 @@ fn outlook_of(options: Options, points: [Point], season: Weather) -> Outlook {
     }
   }
 
-  claim if succeeds { result.visits.size <= options.visits }
+  claim if succeeds {
+    result.visits.is_empty() or log.visit_days.size + result.visits.size <= options.visits
+  }
+
   claim if succeeds {
     every visit in result.visits {
       visit.day < season.days.size
@@ -142,17 +154,22 @@ fn outlook_of(options: Options, points: [Point], season: Weather) -> Outlook {
   }
 
   // Nor is the team kept at home when there's something to pick up.
-  claim if succeeds and options.visits > 0 and result.visits.is_empty() {
+  claim if succeeds and options.visits > log.visit_days.size and result.visits.is_empty() {
     every point in 0..points.size {
       every at, day in season.days {
-        not options.is_open(day.date) or not is_worth_walking(result.forecasts, point, at)
+        not options.is_open(day.date)
+          or at < log.first_open_day
+          or not is_worth_walking(result.forecasts, point, at)
       }
     }
   }
 
-  limits = limits_of(options, season, points.size)
+  limits = limits_of(options, log, season, points.size)
   climate = Climate(options.latitude, options.melt_factor)
-  forecasts = points.map(point => forecast.run(point, Map(), season, climate, options.min_age))
+  forecasts = List.filled_by(
+    points.size,
+    at => forecast.run(points[at], log.entries[at], season, climate, options.min_age),
+  )
   visits = survey.plan(forecasts, limits)
   Outlook { limits, forecasts, visits }
 }
@@ -169,16 +186,22 @@ fn predict(options: Options) -> Text {
     options.layers.text(),
     text => patch.parse_layers(text, terrain, season.first_date()),
   )
+  log = if options.log is some(file) {
+    load(file.path(), file.text(), text => field_log.parse(text, points, season))
+  } else {
+    FieldLog.empty(points.size)
+  }
 
-  Outlook { limits, forecasts, visits } = outlook_of(options, points, season)
+  Outlook { limits, forecasts, visits } = outlook_of(options, points, log, season)
+  has_log = options.log is not none
   if options.csv { return daily.sheet(visits, forecasts, season) }
 
-  [
-    report.heading(forecasts, season, options.min_age),
-    report.plan(visits, forecasts, season, limits),
-    report.exposures(forecasts),
-    calendar.draw(visits, forecasts, season),
-  ].join("\n")
+  var sections: List<Text> = [report.heading(forecasts, season, options.min_age)]
+  if has_log { sections.push(report.trips(log, forecasts, season, limits)) }
+  sections.push(report.plan(visits, forecasts, season, limits, has_log))
+  sections.push(report.exposures(forecasts))
+  sections.push(calendar.draw(visits, forecasts, season))
+  sections.join("\n")
 }
 
 fn run(options: Options) {

@@ -372,3 +372,74 @@ test "the report, the calendar and --csv all show the plan's walks" (season: Sea
     }
   })
 }
+
+fn run_with_log(rows: Str, options: Str = "", visits: Int = 2) -> CommandResult {
+  write_file("log.csv", "date,point,walked,cover_cm\n{rows}")
+  run_with("--log log.csv {options}", visits)
+}
+
+test "a log with no rows has no table, and changes no plan" with scenarios {
+  with_tool(() => {
+    expect run_with_log("").stdout.starts_with(
+      whole_report.cut_text("CALENDAR").0.replace(
+        "SURVEY PLAN\n2 of 2 visits,",
+        "FIELD LOG\n0 of 2 visits made.\n\nSURVEY PLAN\n2 of 2 remaining visits,",
+      )
+    )
+  })
+}
+
+test "the log is listed by date and then by point, and the visits' numbers go on" with scenarios {
+  with_tool(() => {
+    rows = "2027-07-30,Kanten,yes,\n2027-07-30,Tunga,yes,0\n2027-07-29,Fonna,no,250\n"
+    expect run_with_log(rows, visits: 4).stdout.lines()[2..14] == [
+      "FIELD LOG",
+      "1 of 4 visits made.",
+      "",
+      "Date        Point   Walked  Predicted cm  Measured cm",
+      "2027-07-29  Fonna   no             293.5        250.0",
+      "2027-07-30  Tunga   yes              0.0          0.0",
+      "2027-07-30  Kanten  yes              0.0            -",
+      "",
+      "SURVEY PLAN",
+      "2 of 3 remaining visits, saving about 41.2% of the finds that emerge.",
+      "",
+      "Visit 2: Sat 2027-07-31 (8 °C, 2 mm, 6 h of sun)",
+    ]
+  })
+}
+
+test "no day is proposed up to the log's latest date, or before --survey-from" with scenarios {
+  with_tool(() => {
+    depth = "2027-07-30,Fonna,no,250\n"
+    expect visit_dates(run_with_log(depth, "", 99)) == ["2027-07-31", "2027-08-04"]
+    expect visit_dates(run_with_log(depth, "--survey-from 2027-07-29", 99))
+      == ["2027-07-31", "2027-08-04"]
+    expect visit_dates(run_with_log(depth, "--survey-from 2027-08-04", 99)) == ["2027-08-04"]
+    expect run_with_log("2027-08-04,Fonna,no,250\n").stdout
+      .contains("No visit is proposed: no point with finds")
+  })
+}
+
+test "with no visits left, the allowance is used up, unless it was 0" with scenarios {
+  (visits, made, reason) = each(
+    (0, "2 of 0 visits made.", "the allowance is 0"),
+    (1, "2 of 1 visit made.", "the allowance is used up"),
+    (2, "2 of 2 visits made.", "the allowance is used up"),
+  )
+  with_tool(() => {
+    text = run_with_log("2027-07-29,Kanten,yes,\n2027-07-30,Fonna,yes,\n", "", visits).stdout
+    expect text.contains("\n{made}\n") and text.contains("No visit is proposed: {reason}.\n")
+  })
+}
+
+test "a faulty log is refused by file and line, and nothing is predicted" with scenarios {
+  with_tool(() => {
+    expect run_with_log("2027-07-29,Tunga,yes,\n2027-08-02,Tunga,yes,\n", "--end 2027-08-01")
+      == failure(
+        1,
+        "log.csv: line 3: 2027-08-02 is outside the predicted days, 2027-07-29 to 2027-08-01",
+      )
+    expect run_with("--log x.csv") == failure(2, "\"x.csv\": no such file or folder")
+  })
+}

@@ -1,5 +1,6 @@
 // The report for people to read.
 import unicode
+import ./field_log { FieldLog }
 import ./forecast { Forecast }
 import ./survey { Limits, Visit }
 import ./weather { Weather }
@@ -10,20 +11,49 @@ pub fn heading(forecasts: [Forecast], weather: Weather, min_age: Int) -> Text {
     + " Old ice is at least {min_age.with_noun("year", "years")} old.\n"
 }
 
+pub fn trips(log: FieldLog, forecasts: [Forecast], weather: Weather, limits: Limits) -> Text {
+  summary =
+    "FIELD LOG\n{limits.visits_made} of {limits.visits.with_noun("visit", "visits")} made.\n"
+  var rows: List<List<Text>> = [["Date", "Point", "Walked", "Predicted cm", "Measured cm"]]
+  for at, day in weather.days[..log.first_open_day] {
+    for point, forecast in forecasts {
+      entry = log.entries[point].get(at) else continue
+      predicted_cm = forecast.predicted_cm.get(at) else panic("each logged day has a prediction")
+      rows.push([
+        "{day.date}",
+        forecast.name,
+        if entry.is_walked { "yes" } else { "no" },
+        predicted_cm.to_fixed(1),
+        if entry.cover_cm is some(measured_cm) { measured_cm.to_fixed(1) } else { "-" },
+      ])
+    }
+  }
+
+  if rows.size == 1 { return summary }
+  "{summary}\n{unicode.format_table(rows, [:left, :left, :left, :right, :right])}"
+}
+
 const weekdays: [Str; 7] = ["Mon", "Tue", "Wed", "Thu", "Fri", "Sat", "Sun"]
 
-pub fn plan(visits: [Visit], forecasts: [Forecast], weather: Weather, limits: Limits) -> Text {
+pub fn plan(
+  visits: [Visit],
+  forecasts: [Forecast],
+  weather: Weather,
+  limits: Limits,
+  has_log: Bool = false,
+) -> Text {
   if visits.is_empty() {
     return "SURVEY PLAN\nNo visit is proposed: {why_no_visit(limits)}.\n"
   }
 
   emerged = survey.emerged_finds(forecasts)
   saved = percent(visits.sum(visit => visit.finds()), emerged)
-  var text = "SURVEY PLAN\n{visits.size} of {limits.visits.with_noun("visit", "visits")},"
+  noun = if has_log { "remaining visit" } else { "visit" }
+  var text = "SURVEY PLAN\n{visits.size} of {limits.visits_left().with_noun(noun, "{noun}s")},"
     + " saving about {saved} of the finds that emerge.\n"
   for at, visit in visits {
     day = weather.days[visit.day]
-    text.add("\nVisit {at + 1}: {weekdays[day.date.weekday() - 1]} {day.date}")
+    text.add("\nVisit {limits.visits_made + at + 1}: {weekdays[day.date.weekday() - 1]} {day.date}")
     text.add(" ({day.reading.temp_c} °C, {day.reading.precip_mm} mm,")
     text.add(" {day.reading.sunshine_h} h of sun)\n")
 
@@ -48,6 +78,7 @@ pub fn plan(visits: [Visit], forecasts: [Forecast], weather: Weather, limits: Li
 
 fn why_no_visit(limits: Limits) -> Str {
   if limits.visits == 0 { return "the allowance is 0" }
+  if limits.visits_left() == 0 { return "the allowance is used up" }
   "no point with finds is bare for a whole day that's open to survey"
 }
 
