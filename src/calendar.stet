@@ -8,15 +8,19 @@ import ./weather { Weather }
 // Two months and a point's name fit in 80 columns.
 const months_per_block = 2
 
-const legend = """
-  W walk it   # old ice all day   + old ice for part of the day
-  . snow      : firn              - young ice   _ ground
-
+fn legend(has_log: Bool) -> Text {
+  walked = if has_log { "   X walked" } else { "" }
   """
+    W walk it   # old ice all day   + old ice for part of the day{walked}
+    . snow      : firn              - young ice   _ ground
+
+    """
+}
 
 // Thin ice can come and go between the morning and the evening, and then only its finds show it.
+// A correction may cover ice that has just come out.
 fn shows_old_ice(day: PointDay) -> Bool {
-  day.morning is :old_ice or day.evening is :old_ice or day.finds > 0.0
+  day.morning is :old_ice or day.predicted is :old_ice or day.evening is :old_ice or day.finds > 0.0
 }
 
 table symbol(morning: Surface, evening: Surface, has_old_ice: Bool) -> Str {
@@ -37,7 +41,13 @@ fn strip(month: Month, forecast: Forecast, is_walked: [Bool]) -> Text {
   for at in month.days {
     day = forecast.days[at]
     symbols.add(
-      if is_walked[at] { "W" } else { symbol(day.morning, day.evening, shows_old_ice(day)) }
+      if is_walked[at] {
+        "W"
+      } else if day.was_walked {
+        "X"
+      } else {
+        symbol(day.morning, day.evening, shows_old_ice(day))
+      }
     )
   }
 
@@ -89,16 +99,21 @@ fn block(months: [Month], forecasts: [Forecast], walked: [List<Bool>], weather: 
 
 fn is_worth_showing(day: Int, visits: [Visit], forecasts: [Forecast]) -> Bool {
   visits.any(visit => visit.day == day)
-    or forecasts.any(forecast => shows_old_ice(forecast.days[day]))
+    or forecasts.any(forecast => forecast.days[day].was_walked or shows_old_ice(forecast.days[day]))
 }
 
-pub fn draw(visits: [Visit], forecasts: [Forecast], weather: Weather) -> Text {
+pub fn draw(
+  visits: [Visit],
+  forecasts: [Forecast],
+  weather: Weather,
+  has_log: Bool = false,
+) -> Text {
   var months = months_of(weather)
   months.retain(month => month.days.any(day => is_worth_showing(day, visits, forecasts)))
   if months.is_empty() { return "CALENDAR\nNo old ice comes to the surface.\n" }
 
   walked = survey.walked_days(forecasts, visits)
-  var text = "CALENDAR\n{legend}"
+  var text = "CALENDAR\n{legend(has_log)}"
   for year in months.chunks_by(month => month.name.year) {
     for group in year.chunks(months_per_block) {
       text.add("\n{block(group, forecasts, walked, weather)}")

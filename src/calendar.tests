@@ -1,9 +1,15 @@
+import ./field_log { Entry }
 import ./printed
-import ./samples { Sky, forecast_of, weather_of }
+import ./samples { Sky, forecast_of, measured, walked, weather_of }
 import ./survey { Stop }
 
-fn drawn(layers: [Str], skies: [Sky], visits: [Visit] = []) -> List<Text> {
-  text = draw(visits, [forecast_of(layers, skies)], weather_of(skies))
+fn drawn(
+  layers: [Str],
+  skies: [Sky],
+  visits: [Visit] = [],
+  log: [(Int, Entry)] = [],
+) -> List<Text> {
+  text = draw(visits, [forecast_of(layers, skies, log: log)], weather_of(skies), not log.is_empty())
   text.lines().map(line => Text(line))
 }
 
@@ -51,6 +57,28 @@ test "old ice that comes out and melts away within a day is shown" {
 test "a season with no old ice has no months" {
   expect drawn(["snow,2027,90", "ice,1650,90"], [:thaw])
     == ["CALENDAR", "No old ice comes to the surface."]
+}
+
+test "a logged walk is marked and has its month drawn, but a depth alone doesn't" {
+  log = [(1, walked()), (2, measured(80.0)), (31, measured(70.0))]
+  expect drawn(["snow,2027,90", "ice,1650,90"], List.filled(32, Sky.frost), log: log)[1..] == [
+    "W walk it   # old ice all day   + old ice for part of the day   X walked",
+    ". snow      : firn              - young ice   _ ground",
+    "",
+    "   July 2027",
+    "   1   5    10   15   20   25   30",
+    "A  .X.............................",
+  ]
+}
+
+test "an exposure with no finds is shown, though a correction covers it" {
+  // The last of the firn refreezes into old ice on the second day.
+  layers = ["ice,1650,5", "firn,1600,7", "ice,300,9"]
+  skies: [Sky; 3] = [:heatwave, :heatwave, :frost]
+  log = [(1, measured(5.0))]
+  forecast = forecast_of(layers, skies, log: log)
+  expect forecast.exposures.last()?.date == samples.date_of(1) and forecast.days[1].finds == 0.0
+  expect drawn(layers, skies, log: log).last() == "A  ++."
 }
 
 type Centimetres = Int where 1 <= it <= 6

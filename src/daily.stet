@@ -4,8 +4,10 @@ import ./forecast { Forecast }
 import ./survey { Visit }
 import ./weather { Weather }
 
+// The last column is only printed with a field log.
 const header: List<Text> = [
   "point", "date", "morning", "evening", "bare", "cover_cm", "oldest_exposed", "walk_order",
+  "walked",
 ]
 
 // Each walk's place in its visit, counting from 1, by its point and its day.
@@ -28,14 +30,15 @@ fn walk_orders(visits: [Visit]) -> Map<(Int, Int), Int> {
   orders
 }
 
-pub fn sheet(visits: [Visit], forecasts: [Forecast], weather: Weather) -> Text {
+pub fn sheet(visits: [Visit], forecasts: [Forecast], weather: Weather, has_log: Bool) -> Text {
   walk_order = walk_orders(visits)
   var writer = csv.Writer.for_people(',', line_ending: :lf)
-  writer.write_row(header)
+  columns = if has_log { header.size } else { header.size - 1 }
+  writer.write_row(header[..columns])
   for point, forecast in forecasts {
     for at, day in forecast.days {
       date = weather.days[at].date
-      writer.write_row([
+      cells: [Text; 9] = [
         forecast.name,
         "{date}",
         day.morning.label,
@@ -44,7 +47,9 @@ pub fn sheet(visits: [Visit], forecasts: [Forecast], weather: Weather) -> Text {
         day.cover_cm.to_fixed(1),
         if forecast.oldest_exposed(date) is some(formed) { "{formed}" } else { "" },
         if walk_order.get((point, at)) is some(order) { "{order}" } else { "" },
-      ])
+        if day.was_walked { "yes" } else { "no" },
+      ]
+      writer.write_row(cells[..columns])
     }
   }
 

@@ -194,13 +194,13 @@ fn predict(options: Options) -> Text {
 
   Outlook { limits, forecasts, visits } = outlook_of(options, points, log, season)
   has_log = options.log is not none
-  if options.csv { return daily.sheet(visits, forecasts, season) }
+  if options.csv { return daily.sheet(visits, forecasts, season, has_log) }
 
   var sections: List<Text> = [report.heading(forecasts, season, options.min_age)]
   if has_log { sections.push(report.trips(log, forecasts, season, limits)) }
   sections.push(report.plan(visits, forecasts, season, limits, has_log))
   sections.push(report.exposures(forecasts))
-  sections.push(calendar.draw(visits, forecasts, season))
+  sections.push(calendar.draw(visits, forecasts, season, has_log))
   sections.join("\n")
 }
 

@@ -380,12 +380,15 @@ fn run_with_log(rows: Str, options: Str = "", visits: Int = 2) -> CommandResult 
 
 test "a log with no rows has no table, and changes no plan" with scenarios {
   with_tool(() => {
-    expect run_with_log("").stdout.starts_with(
-      whole_report.cut_text("CALENDAR").0.replace(
-        "SURVEY PLAN\n2 of 2 visits,",
-        "FIELD LOG\n0 of 2 visits made.\n\nSURVEY PLAN\n2 of 2 remaining visits,",
-      )
-    )
+    expect run_with_log("").stdout
+      == whole_report
+        .replace(
+          "SURVEY PLAN\n2 of 2 visits,",
+          "FIELD LOG\n0 of 2 visits made.\n\nSURVEY PLAN\n2 of 2 remaining visits,",
+        )
+        .replace("part of the day", "part of the day   X walked")
+    expect run_with_log("", "--csv").stdout
+      == whole_sheet.replace("\n", ",no\n").replace("walk_order,no", "walk_order,walked")
   })
 }
 
@@ -406,6 +409,14 @@ test "the log is listed by date and then by point, and the visits' numbers go on
       "",
       "Visit 2: Sat 2027-07-31 (8 °C, 2 mm, 6 h of sun)",
     ]
+  })
+}
+
+test "--csv marks the logged walks, and not a depth alone" with scenarios {
+  with_tool(() => {
+    sheet = run_with_log("2027-07-30,Fonna,yes,9\n2027-07-29,Fonna,no,250\n", "--csv").stdout
+    expect sheet.lines().filter(line => line.ends_with(",yes"))
+      == ["Fonna,2027-07-30,firn,firn,no,9.0,,,yes"]
   })
 }
 
