@@ -454,3 +454,303 @@ test "a faulty log is refused by file and line, and nothing is predicted" with s
     expect run_with("--log x.csv") == failure(2, "\"x.csv\": no such file or folder")
   })
 }
+
+// The cases that the owner gave with the field log.
+fn expect_output(options: Str, points: Str, layers: Str, weather: Str, log: Str, stdout: Str) {
+  with_tool(() => {
+    write_file("p.csv", "point,slope_deg,aspect_deg,shade,drift\n{points}")
+    write_file("l.csv", "point,kind,formed,thickness_cm,density_kg_m3\n{layers}")
+    write_file("w.csv", "date,temp_c,precip_mm,sunshine_h\n{weather}")
+    write_file("log.csv", log)
+    expect run_command("p.csv l.csv w.csv {options}") == CommandResult { stdout }
+  })
+}
+
+test "a trip's walks and depths give a new plan" with scenarios {
+  expect_output(
+    "--visits 2 --log log.csv",
+    points: "Tongue,10,,0,1\nHollow,10,,0,1\nLee,10,,0,1\n",
+    layers: """
+      Tongue,ice,1300 BC,200,
+      Hollow,snow,2026-10-12,12,
+      Hollow,ice,2200 BC,200,
+      Lee,snow,2026-10-12,90,
+      Lee,ice,400,200,
+
+      """,
+    weather: """
+      2027-08-01,6,0,8
+      2027-08-02,7,0,9
+      2027-08-03,8,0,10
+      2027-08-04,6,0,6
+      2027-08-05,5,0,4
+      2027-08-06,6,0,7
+      2027-08-07,4.5,0,4
+      2027-08-08,-2,12,0
+
+      """,
+    log: """
+      date,point,walked,cover_cm
+      2027-08-04,Lee,no,15
+      2027-08-04,Hollow,yes,0
+      2027-08-04,Tongue,Yes,
+      2027-08-02,Lee,no,40
+
+      """,
+    stdout: """
+      3 points, from 2027-08-01 to 2027-08-08. Old ice is at least 10 years old.
+
+      FIELD LOG
+      1 of 2 visits made.
+
+      Date        Point   Walked  Predicted cm  Measured cm
+      2027-08-02  Lee     no              73.6         40.0
+      2027-08-04  Tongue  yes              0.0            -
+      2027-08-04  Hollow  yes              0.0          0.0
+      2027-08-04  Lee     no              24.3         15.0
+
+      SURVEY PLAN
+      1 of 1 remaining visit, saving about 27.6% of the finds that emerge.
+
+      Visit 2: Sat 2027-08-07 (4.5 °C, 0 mm, 4 h of sun)
+      Order  Point   Surface  Oldest ice so far  Finds
+          1  Hollow  old ice  2200 BC            14.6%
+          2  Tongue  old ice  1300 BC            13.0%
+
+      WHEN OLDER ICE IS EXPOSED
+      Point   Exposed     Ice from
+      Tongue  2027-08-01  1300 BC
+      Hollow  2027-08-02  2200 BC
+      Lee     2027-08-07  AD 400
+
+      CALENDAR
+      W walk it   # old ice all day   + old ice for part of the day   X walked
+      . snow      : firn              - young ice   _ ground
+
+              August 2027
+              1   5
+      Tongue  ###X##W.
+      Hollow  .+#X##W.
+      Lee     ......+.
+
+      """,
+  )
+}
+
+test "too many visits are no error, and --points-per-visit doesn't limit the log" with scenarios {
+  expect_output(
+    "--visits 1 --log log.csv --points-per-visit 1",
+    points: "Tongue,10,,0,1\nLee,10,,0,1\n",
+    layers: "Tongue,ice,1300 BC,200,\nLee,snow,2026-10-12,90,\nLee,ice,400,200,\n",
+    weather: """
+      2027-08-01,6,0,8
+      2027-08-02,7,0,9
+      2027-08-03,8,0,10
+      2027-08-04,6,0,6
+      2027-08-05,5,0,4
+
+      """,
+    log: """
+      date,point,walked
+      2027-08-01,Tongue,yes
+      2027-08-03,Tongue,yes
+      2027-08-03,Lee,yes
+
+      """,
+    stdout: """
+      2 points, from 2027-08-01 to 2027-08-05. Old ice is at least 10 years old.
+
+      FIELD LOG
+      2 of 1 visit made.
+
+      Date        Point   Walked  Predicted cm  Measured cm
+      2027-08-01  Tongue  yes              0.0            -
+      2027-08-03  Tongue  yes              0.0            -
+      2027-08-03  Lee     yes             64.5            -
+
+      SURVEY PLAN
+      No visit is proposed: the allowance is used up.
+
+      WHEN OLDER ICE IS EXPOSED
+      Point   Exposed     Ice from
+      Tongue  2027-08-01  1300 BC
+      Lee     never       (at least 52.0 cm covers it)
+
+      CALENDAR
+      W walk it   # old ice all day   + old ice for part of the day   X walked
+      . snow      : firn              - young ice   _ ground
+
+              August 2027
+              1   5
+      Tongue  X#X##
+      Lee     ..X..
+
+      """,
+  )
+}
+
+test "depths take snow and firn off in a frost, down to old ice or the ground" with scenarios {
+  expect_output(
+    "--visits 1 --log log.csv --csv",
+    points: "Ridge,10,,0,1\nEdge,10,,0,1\n",
+    layers: """
+      Ridge,snow,2026-10-12,30,
+      Ridge,firn,2024,20,
+      Ridge,ice,1500,100,
+      Edge,snow,2026-10-12,25,
+
+      """,
+    weather: """
+      2027-08-01,-3,0,5
+      2027-08-02,-4,0,5
+      2027-08-03,-2,0,5
+      2027-08-04,-2,0,0
+      2027-08-05,-1,5,0
+      2027-08-06,-3,0,2
+
+      """,
+    log: """
+      date,point,walked,cover_cm
+      2027-08-01,Ridge,no,12
+      2027-08-03,Ridge,no,0
+      2027-08-02,Edge,no,0
+
+      """,
+    stdout: """
+      point,date,morning,evening,bare,cover_cm,oldest_exposed,walk_order,walked
+      Ridge,2027-08-01,snow,firn,no,12.0,,,no
+      Ridge,2027-08-02,firn,firn,no,12.0,,,no
+      Ridge,2027-08-03,firn,old ice,no,0.0,AD 1500,,no
+      Ridge,2027-08-04,old ice,old ice,yes,0.0,AD 1500,1,no
+      Ridge,2027-08-05,snow,snow,no,5.0,AD 1500,,no
+      Ridge,2027-08-06,snow,snow,no,4.5,AD 1500,,no
+      Edge,2027-08-01,snow,snow,no,24.9,,,no
+      Edge,2027-08-02,snow,ground,no,0.0,,,no
+      Edge,2027-08-03,ground,ground,yes,0.0,,,no
+      Edge,2027-08-04,ground,ground,yes,0.0,,,no
+      Edge,2027-08-05,snow,snow,no,5.0,,,no
+      Edge,2027-08-06,snow,snow,no,4.5,,,no
+
+      """,
+  )
+}
+
+test "measured snow covers bare ice until it has melted" with scenarios {
+  expect_output(
+    "--visits 1 --log log.csv --csv",
+    points: "Tongue,10,,0,1\n",
+    layers: "Tongue,ice,1300 BC,200,\n",
+    weather: """
+      2027-08-01,6,0,8
+      2027-08-02,7,0,9
+      2027-08-03,5,0,4
+      2027-08-04,6,0,6
+      2027-08-05,7,0,8
+      2027-08-06,5,0,5
+      2027-08-07,6,0,7
+
+      """,
+    log: "date;point;walked;cover_cm;note\n02.08.2027;Tongue;no;17,5;stake 3\n",
+    stdout: """
+      point,date,morning,evening,bare,cover_cm,oldest_exposed,walk_order,walked
+      Tongue,2027-08-01,old ice,old ice,yes,0.0,1300 BC,,no
+      Tongue,2027-08-02,old ice,snow,no,17.5,1300 BC,,no
+      Tongue,2027-08-03,snow,snow,no,11.5,1300 BC,,no
+      Tongue,2027-08-04,snow,snow,no,4.9,1300 BC,,no
+      Tongue,2027-08-05,snow,old ice,no,0.0,1300 BC,,no
+      Tongue,2027-08-06,old ice,old ice,yes,0.0,1300 BC,,no
+      Tongue,2027-08-07,old ice,old ice,yes,0.0,1300 BC,1,no
+
+      """,
+  )
+}
+
+test "a walk under snow leaves its finds for later" with scenarios {
+  expect_output(
+    "--visits 2 --log log.csv",
+    points: "North,10,,0,2\nSouth,10,,0,0.1\n",
+    layers: "North,ice,1300 BC,200,\nSouth,ice,1300 BC,200,\n",
+    weather: """
+      2027-08-01,8,0,10
+      2027-08-02,8,0,10
+      2027-08-03,1,30,3
+      2027-08-04,9,0,10
+      2027-08-05,8,0,9
+      2027-08-06,6,0,5
+      2027-08-07,-3,6,0
+
+      """,
+    log: "date,point,walked,cover_cm\n2027-08-03,North,yes,-\n2027-08-03,South,yes,\n",
+    stdout: """
+      2 points, from 2027-08-01 to 2027-08-07. Old ice is at least 10 years old.
+
+      FIELD LOG
+      1 of 2 visits made.
+
+      Date        Point  Walked  Predicted cm  Measured cm
+      2027-08-03  North  yes             25.5            -
+      2027-08-03  South  yes              0.0            -
+
+      SURVEY PLAN
+      1 of 1 remaining visit, saving about 60.5% of the finds that emerge.
+
+      Visit 2: Fri 2027-08-06 (6 °C, 0 mm, 5 h of sun)
+      Order  Point  Surface  Oldest ice so far  Finds
+          1  North  old ice  1300 BC            39.1%
+          2  South  old ice  1300 BC            21.3%
+
+      WHEN OLDER ICE IS EXPOSED
+      Point  Exposed     Ice from
+      North  2027-08-01  1300 BC
+      South  2027-08-01  1300 BC
+
+      CALENDAR
+      W walk it   # old ice all day   + old ice for part of the day   X walked
+      . snow      : firn              - young ice   _ ground
+
+             August 2027
+             1   5
+      North  ##X+#W.
+      South  ##X##W.
+
+      """,
+  )
+}
+
+test "a mistyped point, a wrong year and a repeat are refused" with scenarios {
+  (rows, message) = each(
+    ("2027-08-01,Tongue,yes,\n2027-08-02,Tonge,yes,\n", "line 3: there's no point named \"Tonge\""),
+    (
+      "2026-08-02,Tongue,yes,\n",
+      "line 2: 2026-08-02 is outside the predicted days, 2027-08-01 to 2027-08-03",
+    ),
+    (
+      "2027-08-02,Lee,no,70\n2027-08-02,Tongue,yes,\n02.08.2027,Lee,yes,\n",
+      "line 4: Lee is listed twice on 2027-08-02",
+    ),
+  )
+  with_tool(() => {
+    write_file("p.csv", "point,slope_deg,aspect_deg,shade,drift\nTongue,10,,0,1\nLee,10,,0,1\n")
+    write_file(
+      "l.csv",
+      """
+        point,kind,formed,thickness_cm,density_kg_m3
+        Tongue,ice,1300 BC,200,
+        Lee,snow,2026-10-12,90,
+        Lee,ice,400,200,
+
+        """,
+    )
+    write_file(
+      "w.csv",
+      """
+        date,temp_c,precip_mm,sunshine_h
+        2027-08-01,6,0,8
+        2027-08-02,7,0,9
+        2027-08-03,8,0,10
+
+        """,
+    )
+    expect run_with_log(rows) == failure(1, "log.csv: {message}")
+  })
+}
