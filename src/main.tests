@@ -455,6 +455,62 @@ test "a faulty log is refused by file and line, and nothing is predicted" with s
   })
 }
 
+table Stake | cell: Str {
+  unread    | ""
+  bare      | "0"
+  dusted    | "0.01"
+  covered   | "7.3"
+  buried    | "10000"
+}
+
+type Position = Int where 0 <= it <= 3
+type EarlyDay = Int where 0 <= it <= 5
+
+data Note { day: EarlyDay, point: Position, is_walked: Bool, stake: Stake }
+
+test "with any log, the outputs agree with it and keep the team's rules" (
+  season: Season,
+  drafts: [Note?; 8],
+) with scenarios {
+  var notes = Map<(Text, Date), Note>()
+  for draft in drafts {
+    if draft is some(note) and (note.is_walked or note.stake != :unread) {
+      notes[(Text("ABCD"[note.point..note.point + 1]), season.date(note.day))] = note
+    }
+  }
+
+  rows = notes.map(((point, date), note) => {
+    "{date},{point},{if note.is_walked { "yes" } else { "no" }},{note.stake.cell}\n"
+  })
+
+  with_tool(() => {
+    write_file("p.csv", mixed_points)
+    write_file("l.csv", mixed_layers)
+    write_file("w.csv", season.weather_csv())
+    text = run_with_log(rows.join(""), "", season.visits).stdout
+    sheet = run_with_log(rows.join(""), "--csv", season.visits).stdout
+
+    walks = printed.walks_in_sheet(sheet)
+    expect printed.walks_in_plan(text) == walks
+    made = Set.of(notes.values().filter(note => note.is_walked).map(note => note.day)).size
+    expect text.contains("FIELD LOG\n{made} of {season.visits} ")
+    expect walks.is_empty() or made + Set.of(walks.map(walk => walk.date)).size <= season.visits
+    expect walks.all(walk => notes.all(((_, date), _) => date < walk.date))
+
+    symbols = printed.calendar_in(text)
+    for entry in printed.entries_in(sheet) {
+      note = notes.get((entry.point, entry.date))
+      expect entry.was_walked == (note?.is_walked else false)
+      expect entry.was_walked == (symbols.get((entry.point, entry.date)) == 'X')
+      expect entry.walk_order is none or entry.is_bare
+      if note?.stake.cell.to_float() is some(measured_cm) {
+        expect (entry.cover_cm - measured_cm).abs() < 0.05
+        expect (entry.evening is "old ice" | "ground") == (measured_cm == 0.0)
+      }
+    }
+  })
+}
+
 // The cases that the owner gave with the field log.
 fn expect_output(options: Str, points: Str, layers: Str, weather: Str, log: Str, stdout: Str) {
   with_tool(() => {

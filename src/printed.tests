@@ -41,15 +41,28 @@ pub data Entry {
   morning: Text,
   evening: Text,
   is_bare: Bool,
+  cover_cm: F64,
   walk_order: Int?,
+  was_walked: Bool,
 }
 
 pub fn entries_in(sheet: Str) -> List<Entry> {
+  has_log = sheet.lines()[0].ends_with(",walked")
   sheet.lines()[1..].map(line => {
-    [point, date, morning, evening, bare, _, _, order] =
-      line.split(',').list() else panic("a row has 8 cells")
+    cells = line.split(',').list()
+    if cells.size != (if has_log { 9 } else { 8 }) { panic("a row has a cell for each column") }
+    [point, date, morning, evening, bare, cover, _, order, ..] = cells else panic("it has 8 or 9")
     walk_order: Int? = if order == "" { none } else { number_in(order) }
-    Entry { point, date: date_in(date), morning, evening, is_bare: bare == "yes", walk_order }
+    Entry {
+      point,
+      date: date_in(date),
+      morning,
+      evening,
+      is_bare: bare == "yes",
+      cover_cm: cover.to_float() else panic("expected a depth"),
+      walk_order,
+      was_walked: cells.get(8) == "yes",
+    }
   })
 }
 

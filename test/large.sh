@@ -41,3 +41,31 @@ awk -F, '
 
 "$PROGRAM" points layers weather --visits 12 > report
 grep -q '^12 of 12 visits' report
+
+# Plans again after five trips, with every point measured on each, and every other point walked.
+awk 'BEGIN {
+  print "date,point,walked,cover_cm"
+  for (p = 0; p < 1000; p++) for (trip = 1; trip <= 5; trip++) {
+    print "2027-08-" trip * 4 + 6 ",P" p "," (p % 2 ? "yes" : "no") "," (p + trip) % 4 * p / 10
+  }
+}' > log
+
+"$PROGRAM" points layers weather --visits 12 --log log --csv > days
+
+awk -F, '
+  function refuse(reason) { print reason; failed = 1; exit 1 }
+  FNR == 1 { next }
+  FILENAME == "log" { walked[$2, $1] = $3; depth[$2, $1] = $4; next }
+  ($1, $2) in depth {
+    logged++
+    if ($6 + 0 != depth[$1, $2] + 0 || $9 != walked[$1, $2]) refuse("not as logged: " $0)
+  }
+  $8 != "" {
+    if ($2 <= "2027-08-26" || $5 != "yes") refuse("sent to a closed day or a cover: " $0)
+    if (stops[$2]++ == 0) visits++
+  }
+  END {
+    if (failed) exit 1
+    if (logged != 5000 || visits != 7) refuse("got " logged " logged rows and " visits " visits")
+  }
+' log days
