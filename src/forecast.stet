@@ -356,6 +356,7 @@ pub fn run(
 
   var column = copy point.column, days = List<PointDay>(), exposures = List<Exposure>()
   var predicted_cm = Map<Int, F64>()
+  days.reserve(weather.days.size)
   for at, day in weather.days {
     invariant column.layers == layers_before(point, days, at)
     invariant get_older(exposures) and end_by(exposures, weather.first_date().day_number() + at)
