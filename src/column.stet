@@ -218,13 +218,40 @@ pub fn Column.refreeze(edit self, meltwater: Grams) -> Grams {
   draining + freezing
 }
 
+pub spec fn total_nanometres(layers: [Layer]) -> Int {
+  layers.sum(layer => layer.grams * 1_000_000_000 / layer.density)
+}
+
+// Whether `after` is `before` with some taken off the top, or else with that day's snow laid on it.
+pub spec fn is_trimmed_or_topped(before: [Layer], after: [Layer], day: Int) -> Bool {
+  after.size <= before.size + 1 and every at, layer in after {
+    if at < before.size {
+      layer.formed == before[at].formed
+        and layer.density == before[at].density
+        and layer.grams <= before[at].grams
+        and (at == after.size - 1 or layer.grams == before[at].grams)
+    } else {
+      layer.formed.day == day and layer.density == 400_000
+    }
+  }
+}
+
 // Makes the layers from `base` up as deep as `depth`, to the nearest gram. An excess comes off the
 // top, and a shortfall goes on as snow from `today`. Any depth above 0 leaves at least a gram.
 pub fn Column.set_depth(edit self, base: Size, depth: Nanometres, today: Formed) {
   proved require base <= @layers.size, @is_no_younger_than(today.day)
+  claim @is_no_younger_than(today.day)
+  claim is_trimmed_or_topped(old @layers, @layers, today.day)
+  claim base <= @layers.size and @layers[..base] == (old @layers)[..base]
+  claim (@layers.size > base) == (depth > 0)
+
+  // A gram of the lightest snow is 0.01 cm deep.
+  claim (total_nanometres(@layers[base..]) - depth).abs() <= 100_000
 
   var kept = base, unfilled = depth
   while kept < @layers.size and @layers[kept].thickness_nm() <= unfilled {
+    invariant total_nanometres(@layers[base..kept]) + unfilled == depth
+
     unfilled -= @layers[kept].thickness_nm()
     kept += 1
   }

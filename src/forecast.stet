@@ -1,7 +1,10 @@
 // Runs a point's layers through the weather, and records what lies on top each day.
 import time { Date }
 import ./climate { Climate, snowfall }
-import ./column { Column, Grams, Heat, Layer, Nanometres, is_packed_from, total_grams }
+import ./column {
+  Column, Grams, Heat, Layer, Nanometres, is_packed_from, is_trimmed_or_topped, total_grams,
+  total_nanometres,
+}
 import ./dating { Formed }
 import ./field_log { CoverCm, Entry }
 import ./patch { Point }
@@ -239,7 +242,7 @@ fn record_day(
   claim column.is_no_younger_than(date.day_number())
   claim result.snowfall == snow and result.evening_layers == column.layers
   claim result.follows(old column.layers, date, min_age)
-  claim result.predicted_layers == result.evening_layers
+  claim result.predicted_layers == result.evening_layers and not result.was_walked
   claim total_grams(result.evening_layers) <= total_grams(old column.layers) + snow
   claim if heat.warmth == 0 and heat.sunlight == 0 {
     result.evening_layers == result.morning_layers
@@ -273,9 +276,13 @@ fn record_day(
   }
 }
 
-// Rounds up, so that only 0 means no cover.
+// Only 0 means no cover, so no other depth is rounded to it.
 fn nanometres_in(depth_cm: CoverCm) -> Nanometres {
-  (depth_cm * 10_000_000.0).ceil().to_int(low: 0) else panic("a cover is at most 100 m deep")
+  claim (result == 0) == (depth_cm == 0.0)
+  claim (F64(result) - depth_cm * 1e7).abs() <= 1.001
+
+  nearest = (depth_cm * 1e7).round().to_int(low: 0) else panic("a cover is at most 100 m deep")
+  if depth_cm > 0.0 { max(nearest, 1) } else { 0 }
 }
 
 // Gives the evening the cover that was measured. What the day has melted and exposed stands.
@@ -290,6 +297,28 @@ fn PointDay.correct(
   proved require min_age >= 1
   proved require get_older(exposures), end_by(exposures, date.day_number())
   proved require column.is_no_younger_than(date.day_number())
+  proved require @predicted_layers == column.layers, @is_accounted_for(exposures, date, min_age)
+  proved require @evening_layers == column.layers
+  claim column.is_no_younger_than(date.day_number()) and @evening_layers == column.layers
+  claim @is_corrected_to(measured_cm, date, min_age)
+  claim is_on_top(@evening, @evening_layers, date, min_age)
+  claim identical(self, PointDay {
+    ..old self,
+    evening: @evening,
+    cover_cm: @cover_cm,
+    finds: @finds,
+    evening_layers: @evening_layers,
+  })
+
+  // No exposure or finds are undone, and there are only more if old ice is left on top.
+  claim @finds >= old @finds and (old exposures).is_prefix_of(exposures)
+  claim get_older(exposures) and end_by(exposures, date.day_number())
+  claim every at in old exposures.size..exposures.size {
+    exposures[at].date == date
+      and has_old_ice(@uncovered_layers(), exposures[at].formed, date, min_age)
+  }
+
+  claim @is_accounted_for(exposures, date, min_age)
 
   top_old_ice = column.layers.find_last_where(layer => is_old_ice(layer, date, min_age))
   base = if top_old_ice is some(at) { at + 1 } else { 0 }
@@ -320,12 +349,12 @@ pub fn run(
 
   claim is_history_of(result.days, point, weather, min_age)
 
-  // Only a measured depth makes the evening differ from what was predicted.
   claim every at, day in result.days {
-    if logged.get(at)?.cover_cm is none { day.evening_layers == day.predicted_layers }
+    day.is_true_to(logged.get(at), weather.days[at].date, min_age)
   }
 
-  // Otherwise the point gains no more than falls on it, and loses nothing in a frost.
+  // Apart from a correction, the point gains no more than falls on it, and loses nothing in a
+  // frost.
   claim every at, day in result.days {
     total_grams(day.predicted_layers)
       <= total_grams(layers_before(point, result.days, at)) + day.snowfall

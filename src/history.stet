@@ -45,6 +45,37 @@ pub spec fn PointDay.follows(self, night: [Layer], date: Date, min_age: Int) -> 
     and is_on_top(@evening, @evening_layers, date, min_age)
 }
 
+// Where the cover begins: just above the uppermost old ice, or else on the ground.
+pub spec fn cover_base(layers: [Layer], date: Date, min_age: Int) -> Int {
+  top_old_ice = layers.find_last_where(layer => counts_as_old_ice(layer, date, min_age))
+  if top_old_ice is some(at) { at + 1 } else { 0 }
+}
+
+// Whether the evening's cover is the measured one to within 0.01 cm, and is gone only for a depth
+// of
+// 0. Only the top has changed, and no old ice has gone.
+pub spec fn PointDay.is_corrected_to(self, measured_cm: CoverCm, date: Date, min_age: Int) -> Bool {
+  base = cover_base(@predicted_layers, date, min_age)
+  is_trimmed_or_topped(@predicted_layers, @evening_layers, date.day_number())
+    and base <= @evening_layers.size
+    and @evening_layers[..base] == @predicted_layers[..base]
+    and (every at in base..@evening_layers.size {
+      not counts_as_old_ice(@evening_layers[at], date, min_age)
+    })
+    and (total_nanometres(@evening_layers[base..]) - nanometres_in(measured_cm)).abs() <= 100_000
+    and (@evening is :old_ice | :ground) == (measured_cm == 0.0)
+}
+
+// Whether the day has the log's walk, and only a measured depth has changed what was predicted.
+pub spec fn PointDay.is_true_to(self, entry: Entry?, date: Date, min_age: Int) -> Bool {
+  @was_walked == (entry is some(given) and given.is_walked)
+    and if entry?.cover_cm is some(measured_cm) {
+      @is_corrected_to(measured_cm, date, min_age)
+    } else {
+      @evening_layers == @predicted_layers
+    }
+}
+
 pub spec fn layers_before(point: Point, days: [PointDay], at: Int) -> [Layer] {
   if 0 < at <= days.size { days[at - 1].evening_layers } else { point.column.layers }
 }
