@@ -36,6 +36,9 @@ table symbol(morning: Surface, evening: Surface, has_old_ice: Bool) -> Str {
 fn strip(month: Month, forecast: Forecast, is_walked: [Bool]) -> Text {
   claim result.size == month.days.size
   claim every column, at in month.days { (result[column] == 'W') == is_walked[at] }
+  claim every column, at in month.days {
+    (result[column] == 'X') == (forecast.days[at].was_walked and not is_walked[at])
+  }
 
   var symbols = ""
   for at in month.days {

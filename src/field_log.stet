@@ -16,12 +16,28 @@ pub type FieldLog {
   pub readonly visit_days: Set<Int>,
   pub readonly first_open_day: Size,  // The day after the latest entry.
 }
+  // The visits made are just the days with a walk.
+  claim every days in @entries {
+    every day, entry in days {
+      day < @first_open_day and if entry.is_walked { @visit_days.has(day) }
+    }
+  }
+
+  claim every day in @visit_days {
+    any days in @entries { days.get(day) is some(entry) and entry.is_walked }
+  }
+
+  claim @first_open_day == 0 or any days in @entries { days.has(@first_open_day - 1) }
 
 pub fn FieldLog.empty(point_count: Size) -> FieldLog {
+  claim result.entries.size == point_count and every days in result.entries { days.is_empty() }
+
   FieldLog { entries: List.filled(point_count, Map()), visit_days: Set(), first_open_day: 0 }
 }
 
 fn FieldLog.add(edit self, point: Size, day: Size, entry: Entry) {
+  proved require point < @entries.size, not @entries[point].has(day)
+
   @entries[point][day] = entry
   if entry.is_walked { @visit_days.add(day) }
   @first_open_day = max(@first_open_day, day + 1)

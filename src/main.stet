@@ -12,7 +12,7 @@ import ./forecast { Forecast, counts_as_old_ice, is_history_of, is_unthawed }
 import ./patch { Point }
 import ./report
 import ./sheet { BadInput }
-import ./survey { Limits, Visit, is_worth_walking }
+import ./survey { Limits, Visit, counts_only_new_finds, is_worth_walking }
 import ./weather { Weather, is_in_order }
 
 type Years = Int where it >= 1, "has to be at least 1"
@@ -136,6 +136,23 @@ fn outlook_of(options: Options, points: [Point], log: FieldLog, season: Weather)
       visit.day < season.days.size
         and options.is_open(season.days[visit.day].date)
         and if options.points_per_visit is some(most) { visit.stops.size <= most }
+    }
+  }
+
+  // Each point has its own walks and depths, and nothing that was picked up is counted again.
+  claim if succeeds {
+    every point, predicted in result.forecasts {
+      every at, day in predicted.days {
+        day.is_true_to(log.entries[point].get(at), season.days[at].date, options.min_age)
+      }
+    }
+  }
+
+  claim if succeeds {
+    every visit in result.visits {
+      counts_only_new_finds(visit, result.forecasts) and every days in log.entries {
+        every logged, _ in days { logged < visit.day }
+      }
     }
   }
 

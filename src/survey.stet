@@ -62,6 +62,29 @@ pub spec fn cover_the_same_days(forecasts: [Forecast]) -> Bool {
   every forecast in forecasts { forecast.days.size == forecasts[0].days.size }
 }
 
+// Whether the log has a walk on that day, with no cover in the evening.
+pub spec fn was_picked_up(forecast: Forecast, day: Int) -> Bool {
+  0 <= day < forecast.days.size
+    and forecast.days[day].was_walked
+    and forecast.days[day].evening is :old_ice | :ground
+}
+
+// All that has emerged by that day since the team last picked the point's finds up.
+pub spec fn new_finds(forecast: Forecast, day: Int) -> F64 {
+  claim result >= 0.0
+
+  if day < 0 or day >= forecast.days.size { return 0.0 }
+  earlier = if was_picked_up(forecast, day - 1) { 0.0 } else { new_finds(forecast, day - 1) }
+  earlier + forecast.days[day].finds
+}
+
+// Whether each walk is for some finds, and for none that were picked up on an earlier day.
+pub spec fn counts_only_new_finds(visit: Visit, forecasts: [Forecast]) -> Bool {
+  every stop in visit.stops {
+    stop.point < forecasts.size and 0.0 < stop.finds <= new_finds(forecasts[stop.point], visit.day)
+  }
+}
+
 // The share of finds that lasts from one day to the next.
 type Survival = F64 where 0.0 < it <= 1.0
 
@@ -312,6 +335,7 @@ fn ranked(visit: Visit, lying: [List<F64>]) -> Visit {
     any given in visit.stops { given.point == stop.point }
   }
 
+  claim every stop in result.stops { 0.0 < stop.finds <= lying[stop.point][visit.day] }
   claim if any stop in visit.stops { lying[stop.point][visit.day] > 0.0 } { result.stops.size > 0 }
 
   var stops = List<Stop>()
@@ -331,6 +355,7 @@ pub fn plan(forecasts: [Forecast], limits: Limits) -> List<Visit> {
   proved require cover_the_same_days(forecasts)
   claim result.is_empty() or limits.visits_made + result.size <= limits.visits
   claim every visit in result { is_allowed(visit, forecasts, limits) }
+  claim every visit in result { counts_only_new_finds(visit, forecasts) }
 
   // No day has two visits, and no visit is spent on walking nothing.
   claim every at in 1..result.size { result[at - 1].day < result[at].day }

@@ -2,16 +2,9 @@
 // finds lying at its first stop, and no later step can take them from it.
 part of survey
 
-// Whether the log has a walk on that day, with no cover in the evening.
-pub spec fn was_picked_up(forecast: Forecast, day: Int) -> Bool {
-  0 <= day < forecast.days.size
-    and forecast.days[day].was_walked
-    and forecast.days[day].evening is :old_ice | :ground
-}
-
 // What `lying_finds` works out for one day.
 spec fn lying_on(forecast: Forecast, is_walked: [Bool], survival: Survival, day: Int) -> F64 {
-  claim result >= 0.0
+  claim 0.0 <= result <= new_finds(forecast, day)
   claim if 0 <= day < forecast.days.size and forecast.days[day].finds > 0.0 { result > 0.0 }
 
   if day < 0 or day >= forecast.days.size { return 0.0 }
