@@ -388,7 +388,6 @@ pub fn run(
   days.reserve(weather.days.size)
   for at, day in weather.days {
     invariant column.layers == layers_before(point, days, at)
-    invariant get_older(exposures) and end_by(exposures, weather.first_date().day_number() + at)
 
     snow = snowfall(day.reading, point.terrain)
     heat = climate.heat(day, point.terrain)

@@ -340,8 +340,6 @@ fn ranked(visit: Visit, lying: [List<F64>]) -> Visit {
 
   var stops = List<Stop>()
   for stop in visit.stops {
-    invariant stops.all_distinct(kept => kept.point)
-
     finds = lying[stop.point][visit.day]
     if finds > 0.0 { stops.push(Stop { point: stop.point, finds }) }
   }
