@@ -24,7 +24,33 @@ The example is a made-up season. Here's part of its report:
 
 `#` is old ice that's bare all day, `+` for part of the day, `.` is snow and `W` is a walk. "Finds" is a walk's share of all that's expected to emerge from the patch.
 
-## The three files
+After a trip, write down what you walked and measured, as in example/log.csv:
+
+    date,point,walked,cover_cm
+    2027-07-10,Midtfonna,no,45
+    2027-07-29,Nedre tunge,yes,0
+    2027-07-29,Østkanten,yes,
+    2027-07-29,Skavlen,no,150
+    2027-07-29,Søkket,yes,0
+
+Add `--log example/log.csv` to the same command, and it plans the rest of the season. The calendar marks each logged walk `X`, and the report begins:
+
+    FIELD LOG
+    1 of 3 visits made.
+
+    Date        Point        Walked  Predicted cm  Measured cm
+    2027-07-10  Midtfonna    no              30.1         45.0
+    2027-07-29  Nedre tunge  yes              0.0          0.0
+    2027-07-29  Østkanten    yes              0.0            -
+    2027-07-29  Skavlen      no             207.5        150.0
+    2027-07-29  Søkket       yes              0.0          0.0
+
+    SURVEY PLAN
+    2 of 2 remaining visits, saving about 30.4% of the finds that emerge.
+
+"Predicted cm" is that evening's cover before its correction. The plan's share counts only the proposed walks.
+
+## The files
 Each is CSV in UTF-8 with a header, and other columns are ignored. Semicolons, decimal commas and dates such as 30.06.2027 are read too.
 
 | File | Column | Meaning |
@@ -43,21 +69,26 @@ Each is CSV in UTF-8 with a header, and other columns are ignored. Semicolons, d
 | | `temp_c` | The day's mean at the height of the patch |
 | | `precip_mm` | Rain and snow, as water |
 | | `sunshine_h` | Hours of sunshine |
+| Log (optional) | `date` | One of the predicted days. Rows may come in any order, with a point at most once on a date |
+| | `point` | |
+| | `walked` | `yes` or `no`. A row with `no` needs a depth |
+| | `cover_cm` (optional) | 0 to 10000: the depth that evening over the old ice, or over the ground where there's none |
 
 A day that's left out, or lacks a value, stops the run: `the weather is missing for 2027-07-02, 2027-07-04 to 2027-07-06`.
 
 ## Options
 | Option | Meaning |
 |-|-|
-| `--visits N` | The most days that the team can spend on the patch. Required |
-| `--points-per-visit N` | The most points that it can walk in a day. There's no limit by default |
+| `--visits N` | The most days that the team can spend on the patch in the whole season, counting each date with a walk in the log. Required |
+| `--log FILE` | The field log. No day is proposed up to and including its latest date |
+| `--points-per-visit N` | The most points that the team can walk in a day. It limits only proposals, and there's no limit by default |
 | `--survey-from DATE` | Propose no earlier day. Give today's date once the season has begun |
 | `--start DATE`, `--end DATE` | The day when the layers were measured, and the last to predict. They default to the weather's first and last |
 | `--min-age YEARS` | The age from which ice is old (10) |
 | `--half-life DAYS` | The time in which half of the exposed objects are lost (14) |
 | `--latitude DEGREES` | For the sun's course (61.6, which is Jotunheimen) |
 | `--melt-factor N` | Scales all melting (1). Adjust it until `cover_cm` follows your stakes |
-| `--csv` | Print a row for each point and day in place of the report, with the depth that covers the old ice, and the walking order |
+| `--csv` | Print a row for each point and day in place of the report, with the depth that covers the old ice, and the walking order. With a log, the last column is `walked` |
 
 It exits with 1 if it refuses the data, 2 for a wrong option or a file that it can't read, and 3 if output was lost.
 
@@ -67,8 +98,9 @@ The rates are typical values, and haven't been checked against a real patch. Eac
 2. **Snow falls** as a layer with that day's date. It turns to rain between 0 and 2 °C, is multiplied by the drift, and slides off slopes between 35° and 60°.
 3. **The top melts,** if the mean is above 0 °C: 2.5 mm of water for each degree, and 0.22 mm for each W/m² of sunlight absorbed. New snow absorbs 20%, older snow 35%, firn 45% and ice 70%. Sunlight counts fully from 3 °C.
 4. **A tenth of the meltwater refreezes** in the snow just above the ice, as far as there's room.
+5. **A logged depth corrects the cover,** even in a frost, and later days go on from there. An excess comes off the top, and any old ice that this uncovers is exposed that day. A shortfall goes on top as snow of 400 kg/m³. No melting, exposure or finds are undone, so ice that was melted too early isn't put back.
 
-Finds emerge in proportion to the old ice that melts, times the square root of its age, and then decay. A point's first old ice also carries as many as 10 cm of it holds. The plan takes the visits that save most, and then moves each while that helps. It's a good plan, but not always the best possible.
+Finds emerge in proportion to the old ice that melts, times the square root of its age, and then decay. A point's first old ice also carries as many as 10 cm of it holds. A logged walk picks up all that lies at its point if the corrected evening is old ice or ground, and otherwise nothing. So log a depth of 0 where you found a point bare. The plan takes the visits that save most, and then moves each while that helps. It's a good plan, but not always the best possible.
 
 ## What's proved, and what's tested
 All of this is proved for every run that finishes.
@@ -77,19 +109,26 @@ All of this is proved for every run that finishes.
 - They stay in age order, and none that was measured is later than the first day. Turning a written year into a day, and counting a layer's age in years, are only tested.
 - A row that lists snow or firn is never read as ice, whatever density it gives. No point is dropped or given another's terrain when its layers are read.
 - Each day begins with the layers that the day before left, or the first with those that were measured, and with any snowfall on top. The forecast's morning and evening name the layer that's really on top.
-- A layer that's still covered at the end of a day has lost nothing. Melting only removes whole layers from the top, and thins the next, and what it reports as melted is exactly that.
-- Each day, a point's water changes by exactly its snowfall less its runoff, and nothing runs off at 0 °C or below.
+- A layer that's still covered after a day's melting has lost nothing. Melting only removes whole layers from the top, and thins the next, and what it reports as melted is exactly that.
+- Apart from a correction, each day a point's water changes by exactly its snowfall less its runoff, and nothing runs off at 0 °C or below.
 - Snow settles from 0.001 mm at up to 1.999 °C, on slopes up to 59.999° with a drift of at least 0.001. None settles on a dry day, from 2 °C, from 60° or with no drift. To within a gram, it's never more than the precipitation times the drift, and it's all of that in a frost on slopes up to 35°.
+
+**The field log,** from its entries on
+- Each point gets its own walks and depths, and nothing is corrected without a depth.
+- On a measured evening, the layers over the old ice or the ground are as deep as was measured, to within 0.1 cm, and are gone only if that was 0. Each layer's thickness is counted in whole nanometres. The `cover_cm` that's printed is only tested.
+- A correction either takes from the top downwards, or lays snow of 400 kg/m³ with that day's date. It takes no old ice, and undoes no exposure or finds.
+- The visits made are just the dates with a walk, and every proposed day is later than every entry.
+- A proposed walk saves something, and no more than has emerged at its point since the last logged walk on an evening of old ice or ground. The exact amount, and that a walk over a cover picks up nothing, are only tested.
 
 **Exposures and finds**
 - An exposure is of old ice that was uncovered on that date, and is older than all before it. Whenever old ice is uncovered, it or older ice has been listed by then.
 - A day has finds only if it uncovers old ice, and always has some if the morning's top is old ice that melts.
 
 **The plan**
-- It has no more visits than `--visits`, no more points in one than `--points-per-visit`, and no day before `--survey-from`.
+- It's empty, or its visits and those made are together no more than `--visits`. It has no more points in a visit than `--points-per-visit`, and no day before `--survey-from`.
 - No day has two visits, no visit has a point twice, and no visit is empty.
-- A point is only walked when no snow settles on it that day, and its top layer is old ice, or it's bare ground, both morning and evening. Snow from an earlier day keeps it out of the plan until a day above 0 °C, or for at least four years of frost.
-- Unless the allowance is 0, the plan isn't empty if some point yields finds on a day when it's bare and open to survey. That it also goes back for finds from earlier days, and uses the rest of the allowance, is only tested.
+- A point is only walked when no snow settles on it that day, and its top layer is old ice, or it's bare ground, both morning and evening. Snow from an earlier day, whether it fell or a correction added it, keeps it out of the plan until a day above 0 °C or a correction that takes something off, or for at least four years of frost.
+- If some of the allowance is left, the plan isn't empty if some point yields finds on a day when it's bare and open to survey. That it also goes back for finds from earlier days, and uses the rest of the allowance, is only tested.
 
 **The weather,** from the file's rows on
 - Every value in every row is checked, and a row that lacks one gives no reading.
@@ -97,11 +136,11 @@ All of this is proved for every run that finishes.
 - If the rows are sound, the weather is accepted exactly when every day of the span has a reading, and each day gets its own row's. Otherwise the gaps that are named hold just the days that have none. Wording them is only tested.
 
 **Only tested**
-- Reading the command line and the CSV, with its numbers and dates, and giving each point its own rows.
+- Reading the command line and the CSV, with its numbers and dates, and giving each point its own rows. That includes reading and refusing the log's rows.
 - The amounts of sleet, of snow on steep slopes, and of sunlight, packing, melt, refreezing, cover and finds. So the day on which a cover melts away is only as good as those.
 - How good the plan is, and the walking order.
-- All that's printed. The calendar's table of walks and the CSV's are proved to match the plan. On generated seasons, a test reads the report, the calendar and `--csv` back, and compares them with the plan and with each other.
+- All that's printed. The calendar's table of walks and the CSV's are proved to match the plan. On generated seasons, a test reads the report, the calendar and `--csv` back, and compares them with the plan and with each other. Another compares them with generated logs.
 
 **Checked on every run:** the share of finds that lasts a day, which comes from `--half-life`, is above 0 and at most 1. The proof that the plan isn't empty relies on that.
 
-A year of 10,000 points takes about 3 seconds and 200 MB.
+A year of 10,000 points takes about 3 seconds and 200 MB. Reading a log takes about 0.5 KB for each row.

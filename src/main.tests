@@ -219,6 +219,7 @@ test "the ends of every range can be run" with scenarios {
 const example_points: Str = embed "../example/points.csv"
 const example_layers: Str = embed "../example/layers.csv"
 const example_weather: Str = embed "../example/weather.csv"
+const example_log: Str = embed "../example/log.csv"
 
 test "the README's example" with scenarios {
   with_tool(() => {
@@ -227,6 +228,11 @@ test "the README's example" with scenarios {
     write_file("w.csv", example_weather)
     expect visit_dates(run_with("--points-per-visit 3", 3))
       == ["2027-07-29", "2027-08-29", "2027-09-18"]
+
+    write_file("log.csv", example_log)
+    result = run_with("--points-per-visit 3 --log log.csv", 3)
+    expect visit_dates(result) == ["2027-08-29", "2027-09-18"]
+    expect result.stdout.contains("2 of 2 remaining visits, saving about 30.4% of the finds")
   })
 }
 
