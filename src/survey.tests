@@ -1,4 +1,3 @@
-import arrays
 import ./field_log { Entry }
 import ./samples { Sky, forecast_of, walked }
 
@@ -12,7 +11,7 @@ fn outline(forecasts: [Forecast], limits: Limits) -> List<Text> {
 
 fn bare_ice(skies: [Sky]) -> List<Forecast> { [forecast_of(["ice,1650,900"], skies)] }
 
-fn three_points(skies: [Sky], logs: [List<(Int, Entry)>; 3] = [[], [], []]) -> List<Forecast> {
+fn three_points(skies: [Sky], logs: [List<(Int, Entry)>] = [[], [], []]) -> List<Forecast> {
   [
     forecast_of(["ice,1650,900"], skies, "A", log: logs[0]),
     forecast_of(["snow,2027,9", "ice,4000 BC,900"], skies, "B", log: logs[1]),
@@ -132,7 +131,7 @@ test "a plan after a log saves what it says of what remains" (
   trips: [[(Bool, Centimetres?); 5]; 3],
   visits: Few,
 ) {
-  logs = arrays.map(trips, days => List.filled_by(days.size, at => {
+  logs = trips.map(days => List.filled_by(days.size, at => {
     (at, Entry { is_walked: days[at].0, cover_cm: days[at].1.map(cm => F64(cm)) })
   }))
 
