@@ -1,7 +1,7 @@
 # Notes
 
 ## Open questions about the spec
-None.
+- **What if more booked days are still ahead than the allowance has left?** The ticket doesn't say, and any plan would break rule 5 or rule 9. So the run is refused with exit 1, naming those days, even with `--csv`. That includes one booked day after the log has used the allowance up. Raise `--visits`, or drop a booking.
 
 ## Rules that must always hold
 1. Layers stay in age order, with the oldest at the bottom.
@@ -12,6 +12,8 @@ None.
 6. A missing weather day is refused by its date, and never treated as cold.
 7. On a measured evening, the cover is what we measured, to within 0.1 cm, and is gone only if we measured 0.
 8. Nothing that we've picked up is counted again.
+9. No plan leaves out a booked day that's still ahead, or calls another day booked.
+10. Booking a day changes only the plan, never the predicted snow and ice.
 
 ## Other rules
 - A visit is one day on the patch, on which the team walks several points.
@@ -25,7 +27,7 @@ None.
 - A point is only recommended if it's bare all day. Snow is taken to fall before the morning, so even a dusting that melts by evening rules that day out.
 - An exposure is dated to the day on which the cover melts away, so the first whole bare day is usually the next.
 - Only ice that's older than any before it at that point is listed as an exposure. The calendar shows the times that it's covered and bared again.
-- A visit or a walk that would save nothing isn't proposed, even if the allowance has room. There's at most one visit a day.
+- A visit or a walk that would save nothing isn't proposed, even if the allowance has room, except that a booked day is always a visit. There's at most one visit a day.
 - Finds go on decaying under new snow.
 - Layers that are out of order are refused, and not sorted. They may share a date, and a bare year counts as its 1 January.
 - A point with no layers is refused, and so is a density that doesn't match its layer's kind.
@@ -46,3 +48,10 @@ None.
 - A walk picks up all that lies at its point if the corrected evening is old ice or ground, and otherwise nothing.
 - No day is proposed up to the log's latest date, even if that has only a depth. A log that reaches the last predicted day leaves an empty plan, and is no error.
 - A log with no rows still gives FIELD LOG, "remaining" visits, "X walked" in the legend and the column `walked`.
+
+### With booked days
+- A booked date outside the predicted days is refused, even if it has passed. All such dates are named.
+- A booked day that has passed uses none of the allowance, unless the log has a walk on it.
+- Booking a day doesn't open a point that's under snow. If all are, the day has "Nothing to walk."
+- Another visit may take all that a booked day would have saved, if the whole plan then saves more.
+- A booked day with nothing to walk is a proposed visit, so the calendar draws its month, with no `W` on that day.
