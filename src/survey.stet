@@ -14,10 +14,13 @@ pub data Limits {
   points_per_visit: Size,
   first_day: Size,
   half_life_days: F64,
+  booked_days: List<Size> = [],  // Those that are still ahead, in date order.
 }
 
 // Having made too many is no error.
 pub fn Limits.visits_left(self) -> Size { max(@visits - @visits_made, 0) }
+
+pub fn Limits.is_booked(self, day: Size) -> Bool { @booked_days.has(day) }
 
 // A move has to gain more than rounding could, or two equal days might swap for ever.
 const worth_moving = 1.0001
@@ -288,7 +291,7 @@ fn best_visit(taken: [Visit], ledger: Ledger, forecasts: [Forecast], limits: Lim
 }
 
 // The first visits were placed before the later ones were known. So this moves each visit to its
-// best day and points, given the others, until none is worth moving.
+// best day and points, given the others, until none is worth moving. A booked visit keeps its day.
 fn improve(edit visits: List<Visit>, edit ledger: Ledger, forecasts: [Forecast], limits: Limits) {
   proved require every visit in visits { is_allowed(visit, forecasts, limits) }
   proved require are_on_separate_days(visits), ledger.tracks(visits, forecasts)
@@ -310,8 +313,13 @@ fn improve(edit visits: List<Visit>, edit ledger: Ledger, forecasts: [Forecast],
       prove shows_walks(ledger.walked, forecasts, visits)
       spec others = ledger
       worth = current.stops.sum(stop => ledger.gains[stop.point][current.day])
-      if best_visit(visits, ledger, forecasts, limits) is some(best)
-          and best.finds() > worth * worth_moving {
+      rival: Visit? = if limits.is_booked(current.day) {
+        best_visit_on(current.day, ledger.gains, forecasts, limits)
+      } else {
+        best_visit(visits, ledger, forecasts, limits)
+      }
+
+      if rival is some(best) and best.finds() > worth * worth_moving {
         visits.insert(at, best)
         ledger.mark(best, true, forecasts)
         proof a_gainful_visit_saves_finds(others, ledger, best, forecasts)
@@ -355,9 +363,9 @@ pub fn plan(forecasts: [Forecast], limits: Limits) -> List<Visit> {
   claim every visit in result { is_allowed(visit, forecasts, limits) }
   claim every visit in result { counts_only_new_finds(visit, forecasts) }
 
-  // No day has two visits, and no visit is spent on walking nothing.
+  // No day has two visits, and no visit is spent on walking nothing unless it's booked.
   claim every at in 1..result.size { result[at - 1].day < result[at].day }
-  claim every visit in result { visit.stops.size > 0 }
+  claim every visit in result { visit.stops.size > 0 or limits.is_booked(visit.day) }
 
   // The team is sent out if there's anything to pick up.
   claim if limits.visits > limits.visits_made
@@ -370,7 +378,9 @@ pub fn plan(forecasts: [Forecast], limits: Limits) -> List<Visit> {
     }
   }
 
-  var visits = List<Visit>(), ledger = Ledger(forecasts, limits.daily_survival())
+  var visits = limits.booked_days.map(day => Visit { day, stops: [] })
+  var ledger = Ledger(forecasts, limits.daily_survival())
+  improve(edit visits, edit ledger, forecasts, limits)  // This gives the booked days their points.
   spec untouched = ledger
   while visits.size < limits.visits_left() {
     invariant ledger.tracks(visits, forecasts)
@@ -390,6 +400,6 @@ pub fn plan(forecasts: [Forecast], limits: Limits) -> List<Visit> {
   )
   visits
     .map(visit => ranked(visit, lying))
-    .filter(visit => not visit.stops.is_empty())
+    .filter(visit => not visit.stops.is_empty() or limits.is_booked(visit.day))
     .sorted_by(visit => visit.day)
 }

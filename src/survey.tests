@@ -172,3 +172,76 @@ test "no visit would do better on another day" (skies: [Sky; 12], visits: Few) {
     }
   }
 }
+
+test "a booked day is kept, and the other visits go before or after it" {
+  forecasts = bare_ice(List.filled(4, Sky.heatwave))
+  limits = Limits { ..one_visit, visits: 2, half_life_days: 14.0 }
+  expect outline(forecasts, Limits { ..limits, booked_days: [1] }) == ["1 A", "3 A"]
+  expect outline(forecasts, Limits { ..limits, booked_days: [3] }) == ["0 A", "3 A"]
+}
+
+test "a booked day under snow uses a visit, and has no walk" {
+  forecasts = bare_ice([:heatwave, :snow, :frost])
+  expect outline(forecasts, Limits { ..one_visit, booked_days: [2] }) == ["2 "]
+  expect outline(forecasts, Limits { ..one_visit, visits: 2, booked_days: [1] }) == ["0 A", "1 "]
+}
+
+test "a booked day takes other points once an earlier visit has cleared its best one" {
+  skies: [Sky; 3] = [:heatwave, :frost, :frost]
+  forecasts = [forecast_of(["ice,4000 BC,1"], skies, "A"), forecast_of(["ice,1900,1"], skies, "B")]
+  limits = Limits { ..one_visit, points_per_visit: 1, booked_days: [2] }
+  expect outline(forecasts, limits) == ["2 A"]
+  expect outline(forecasts, Limits { ..limits, visits: 2 }) == ["0 A", "2 B"]
+}
+
+type Spare = Int where 0 <= it <= 2
+type SampleDay = Int where 0 <= it <= 11
+
+fn booking(days: [SampleDay], spare: Spare, points_per_visit: Size) -> Limits {
+  booked_days = Set.of(days.map(day => Size(day))).keys().sorted()
+  Limits { ..one_visit, visits: booked_days.size + spare, points_per_visit, booked_days }
+}
+
+test "a plan around booked days has them all, saves what it says, and wastes none" (
+  skies: [Sky; 12],
+  days: [SampleDay; 3],
+  count: Few,
+  spare: Spare,
+  points_per_visit: Few,
+) {
+  forecasts = three_points(skies)
+  limits = booking(days[..count], spare, points_per_visit)
+  planned = plan(forecasts, limits)
+  saved = modelled_savings(planned, forecasts, 2.0)
+  expect (planned.sum(visit => visit.finds()) - saved).abs() < 1e-6
+  expect planned.size <= limits.visits
+  expect planned.map(visit => visit.day).filter(day => limits.is_booked(day)) == limits.booked_days
+
+  // No booked day would do better with other points, nor any other visit on another day.
+  for at, visit in planned {
+    expect visit.stops.size <= points_per_visit
+    expect visit.stops.map(stop => -stop.finds).is_sorted()
+    for day in 0..skies.size {
+      if day != visit.day
+          and (limits.is_booked(visit.day) or planned.any(taken => taken.day == day)) {
+        continue
+      }
+
+      for walk in walks_on(day, forecasts, points_per_visit) {
+        var other = copy planned
+        other[at] = walk
+        expect modelled_savings(other, forecasts, 2.0) <= saved * 1.001
+      }
+    }
+  }
+}
+
+// Every way to walk as many of that day's bare points as the team can.
+fn walks_on(day: Size, forecasts: [Forecast], points_per_visit: Size) -> List<Visit> {
+  bare = walk_on(day, forecasts).stops
+  var choices: List<List<Stop>> = [[]]
+  for stop in bare { choices.append(choices.map(stops => stops + [stop])) }
+  choices
+    .filter(stops => stops.size == min(points_per_visit, bare.size))
+    .map(stops => Visit { day, stops })
+}
