@@ -28,6 +28,7 @@ data Options {
   weather: cli.File,  // CSV of date, temp_c, precip_mm and sunshine_h
   visits: Size,  // the most days that the team can spend on the patch, in the whole season
   log: cli.File?,  // CSV of date, point, walked and perhaps cover_cm, from the trips so far
+  booked: List<Date>,  // a day that has to be one of the visits, unless it has passed
   points_per_visit: Points?,  // the most points that it can walk in a day, if not all
   survey_from: Date?,  // propose no day before this one
   half_life: HalfLife = 14.0,  // half of the exposed objects are lost in this time
@@ -44,6 +45,7 @@ Options is cli.Cli {
   layers as "LAYERS",
   weather as "WEATHER",
   log as "--log FILE",
+  booked as "--booked DATE",
   survey_from as "--survey-from DATE",
   half_life as "--half-life DAYS",
   start as "--start DATE",
@@ -73,8 +75,34 @@ spec fn Options.is_open(self, date: Date) -> Bool {
   if @survey_from is some(from) { from.day_number() <= date.day_number() } else { true }
 }
 
+fn listed(dates: [Date]) -> Text {
+  Set.of(dates).keys().sorted().map(date => "{date}").join(", ")
+}
+
+// The booked days from `first_day` on, as positions in the weather. Earlier ones have passed.
+fn booked_days(dates: [Date], season: Weather, first_day: Size) -> List<Size> {
+  outside = dates.filter(date => date < season.first_date() or date > season.last_date())
+  if not outside.is_empty() {
+    fail Failure {
+      cause: :refused,
+      message: "--booked has {listed(outside)}, but the predicted days are"
+        + " {season.first_date()} to {season.last_date()}",
+    }
+  }
+
+  var days = List<Size>()
+  for at, day in season.days {
+    if at >= first_day and dates.has(day.date) { days.push(at) }
+  }
+
+  days
+}
+
 fn limits_of(options: Options, log: FieldLog, season: Weather, point_count: Size) -> Limits {
-  claim fails == (options.survey_from is some(date) and date > season.last_date())
+  claim if options.booked.is_empty() {
+    fails == (options.survey_from is some(date) and date > season.last_date())
+  }
+
   claim if succeeds {
     result.visits == options.visits and result.visits_made == log.visit_days.size
   }
@@ -97,13 +125,27 @@ fn limits_of(options: Options, log: FieldLog, season: Weather, point_count: Size
     }
   }
 
-  Limits {
+  first_day = max(time.days_between(season.first_date(), from), log.first_open_day)
+  limits = Limits {
     visits: options.visits,
     visits_made: log.visit_days.size,
     points_per_visit: options.points_per_visit else point_count,
-    first_day: max(time.days_between(season.first_date(), from), log.first_open_day),
+    first_day,
     half_life_days: options.half_life,
+    booked_days: booked_days(options.booked, season, first_day),
   }
+
+  // Any plan would leave out a booked day or exceed the allowance.
+  if limits.booked_days.size > limits.visits_left() {
+    dates = listed(limits.booked_days.map(day => season.days[day].date))
+    left = limits.visits_left().with_noun("visit", "visits")
+    fail Failure {
+      cause: :refused,
+      message: "--booked has {dates} still ahead, but the allowance has {left} left",
+    }
+  }
+
+  limits
 }
 
 data Outlook { limits: Limits, forecasts: List<Forecast>, visits: List<Visit> }

@@ -816,3 +816,80 @@ test "a mistyped point, a wrong year and a repeat are refused" with scenarios {
     expect run_with_log(rows) == failure(1, "log.csv: {message}")
   })
 }
+
+fn booked_dates(result: CommandResult) -> List<Text> {
+  headings = result.stdout.lines().filter(line => line.ends_with(", booked"))
+  visit_dates(CommandResult { stdout: headings.join("\n") })
+}
+
+test "booked dates come in any order, and a repeat counts once" with scenarios {
+  with_tool(() => {
+    result = run_with("--booked 2027-08-04 --booked 2027-07-29 --booked 2027-08-04")
+    expect booked_dates(result) == ["2027-07-29", "2027-08-04"]
+    expect result == run_with("--booked 2027-07-29 --booked 2027-08-04")
+    expect result
+      == run_command("--booked 2027-07-29 p.csv l.csv w.csv --visits 2 --booked=2027-08-04")
+  })
+}
+
+test "a booked date is written like the other options' dates" with scenarios {
+  date = each("04.08.2027", "2027-02-30", "2027-08-03,2027-08-04")
+  with_tool(() => {
+    expect run_with("--survey-from {date}").exit_code == 2
+    expect run_with("--booked {date}").exit_code == 2
+  })
+}
+
+test "booked dates outside the predicted days are refused, even if they've passed" with scenarios {
+  with_tool(() => {
+    span = "the predicted days are 2027-07-30 to 2027-08-03"
+    options = "--start 2027-07-30 --end 2027-08-03 --survey-from 2027-08-01 --booked 2027-08-03"
+    expect run_with("{options} --booked 2027-07-29")
+      == failure(1, "--booked has 2027-07-29, but {span}")
+    expect run_with("{options} --booked 9999-12-31 --booked 2027-08-04 --booked 9999-12-31 --csv")
+      == failure(1, "--booked has 2027-08-04, 9999-12-31, but {span}")
+  })
+}
+
+test "a booked day that has passed is ignored, and uses no visit" with scenarios {
+  with_tool(() => {
+    passed = "--booked 2027-07-29 --booked 2027-07-30"
+    expect run_with("{passed} --survey-from 2027-07-31", 1)
+      == run_with("--survey-from 2027-07-31", 1)
+    for rows in ["2027-07-30,Fonna,no,250\n", "2027-07-30,Tunga,yes,\n"] {
+      expect run_with_log(rows, passed, 1) == run_with_log(rows, "", 1)
+      expect booked_dates(run_with_log(rows, "{passed} --booked 2027-07-31")) == ["2027-07-31"]
+    }
+  })
+}
+
+test "more booked days than the allowance has left are refused" with scenarios {
+  format = each("", "--csv")
+  with_tool(() => {
+    ahead = "{format} --booked 2027-08-04 --booked 2027-07-31"
+    message = "--booked has 2027-07-31, 2027-08-04 still ahead, but the allowance has"
+    expect run_with(ahead, 0) == failure(1, "{message} 0 visits left")
+    expect run_with(ahead, 1) == failure(1, "{message} 1 visit left")
+    expect run_with(ahead, 2).exit_code == 0
+
+    rows = "2027-07-29,Kanten,yes,\n2027-07-30,Kanten,yes,\n"
+    expect run_with_log(rows, "{ahead} --booked 2027-07-29", 1)
+      == failure(1, "{message} 0 visits left")
+    expect run_with_log(rows, ahead, 3) == failure(1, "{message} 1 visit left")
+    expect run_with_log(rows, ahead, 4).exit_code == 0
+  })
+}
+
+test "a booked day is listed, and its month drawn, even if no finds ever emerge" with scenarios {
+  with_tool(() => {
+    text = run_with("--min-age 9000 --booked 2027-08-02").stdout
+    expect text.lines()[3..8] == [
+      "1 of 2 visits, saving nothing.",
+      "",
+      "Visit 1: Mon 2027-08-02 (-2 °C, 0 mm, 9 h of sun), booked",
+      "Nothing to walk.",
+      "",
+    ]
+    expect text.contains("August 2027") and not text.contains("July 2027")
+  })
+}

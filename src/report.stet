@@ -47,15 +47,25 @@ pub fn plan(
   }
 
   emerged = survey.emerged_finds(forecasts)
-  saved = percent(visits.sum(visit => visit.finds()), emerged)
+  saved = if visits.all(visit => visit.stops.is_empty()) {
+    "nothing"
+  } else {
+    "about {percent(visits.sum(visit => visit.finds()), emerged)} of the finds that emerge"
+  }
+
   noun = if has_log { "remaining visit" } else { "visit" }
   var text = "SURVEY PLAN\n{visits.size} of {limits.visits_left().with_noun(noun, "{noun}s")},"
-    + " saving about {saved} of the finds that emerge.\n"
+    + " saving {saved}.\n"
   for at, visit in visits {
     day = weather.days[visit.day]
     text.add("\nVisit {limits.visits_made + at + 1}: {weekdays[day.date.weekday() - 1]} {day.date}")
     text.add(" ({day.reading.temp_c} °C, {day.reading.precip_mm} mm,")
-    text.add(" {day.reading.sunshine_h} h of sun)\n")
+    text.add(" {day.reading.sunshine_h} h of sun)")
+    text.add(if limits.is_booked(visit.day) { ", booked\n" } else { "\n" })
+    if visit.stops.is_empty() {
+      text.add("Nothing to walk.\n")
+      continue
+    }
 
     var rows: List<List<Text>> = [["Order", "Point", "Surface", "Oldest ice so far", "Finds"]]
     for order, stop in visit.stops {
