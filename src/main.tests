@@ -893,3 +893,306 @@ test "a booked day is listed, and its month drawn, even if no finds ever emerge"
     expect text.contains("August 2027") and not text.contains("July 2027")
   })
 }
+
+// The cases that the owner gave with --booked. They differ only in their points, options and log.
+const august_weather = """
+  date,temp_c,precip_mm,sunshine_h
+  2027-08-01,6,0,8
+  2027-08-02,7,0,9
+  2027-08-03,8,0,10
+  2027-08-04,9,0,11
+  2027-08-05,3,2,1
+  2027-08-06,4,0,3
+  2027-08-07,7.5,0,9
+  2027-08-08,4,0,3
+  2027-08-09,3,4,1
+  2027-08-10,2.5,0,2
+
+  """
+
+table Site | row: Str {
+  tongue   | "Tongue,ice,1300 BC,200,"
+  hollow   | "Hollow,ice,2200 BC,200,"
+  rim      | "Rim,ice,400,200,"
+  ridge    | "Ridge,ice,850,10,"
+}
+
+fn expect_in_august(sites: [Site], options: Str, expected: CommandResult, log: Str = "") {
+  points = sites.map(site => "{site.row.cut(',').0},10,,0,1\n").join("")
+  layers = sites.map(site => "{site.row}\n").join("")
+  with_tool(() => {
+    write_file("p.csv", "point,slope_deg,aspect_deg,shade,drift\n{points}")
+    write_file("l.csv", "point,kind,formed,thickness_cm,density_kg_m3\n{layers}")
+    write_file("w.csv", august_weather)
+    write_file("log.csv", "date,point,walked,cover_cm\n{log}")
+    expect run_command("p.csv l.csv w.csv {options}") == expected
+  })
+}
+
+test "a booked day's points are chosen within --points-per-visit" with scenarios {
+  stdout = """
+    3 points, from 2027-08-01 to 2027-08-10. Old ice is at least 10 years old.
+
+    SURVEY PLAN
+    1 of 1 visit, saving about 42.8% of the finds that emerge.
+
+    Visit 1: Wed 2027-08-04 (9 °C, 0 mm, 11 h of sun), booked
+    Order  Point   Surface  Oldest ice so far  Finds
+        1  Hollow  old ice  2200 BC            22.7%
+        2  Tongue  old ice  1300 BC            20.1%
+
+    WHEN OLDER ICE IS EXPOSED
+    Point   Exposed     Ice from
+    Tongue  2027-08-01  1300 BC
+    Hollow  2027-08-01  2200 BC
+    Rim     2027-08-01  AD 400
+
+    CALENDAR
+    W walk it   # old ice all day   + old ice for part of the day
+    . snow      : firn              - young ice   _ ground
+
+            August 2027
+            1   5    10
+    Tongue  ###W######
+    Hollow  ###W######
+    Rim     ##########
+
+    """
+  expect_in_august(
+    [:tongue, :hollow, :rim],
+    "--visits 1 --booked 2027-08-04 --points-per-visit 2",
+    CommandResult { stdout },
+  )
+}
+
+test "another visit goes before a booked one" with scenarios {
+  stdout = """
+    3 points, from 2027-08-01 to 2027-08-10. Old ice is at least 10 years old.
+
+    SURVEY PLAN
+    2 of 2 visits, saving about 87.0% of the finds that emerge.
+
+    Visit 1: Wed 2027-08-04 (9 °C, 0 mm, 11 h of sun)
+    Order  Point   Surface  Oldest ice so far  Finds
+        1  Hollow  old ice  2200 BC            22.7%
+        2  Tongue  old ice  1300 BC            20.1%
+        3  Rim     old ice  AD 400             14.1%
+
+    Visit 2: Mon 2027-08-09 (3 °C, 4 mm, 1 h of sun), booked
+    Order  Point   Surface  Oldest ice so far  Finds
+        1  Hollow  old ice  2200 BC            12.0%
+        2  Tongue  old ice  1300 BC            10.7%
+        3  Rim     old ice  AD 400              7.5%
+
+    WHEN OLDER ICE IS EXPOSED
+    Point   Exposed     Ice from
+    Tongue  2027-08-01  1300 BC
+    Hollow  2027-08-01  2200 BC
+    Rim     2027-08-01  AD 400
+
+    CALENDAR
+    W walk it   # old ice all day   + old ice for part of the day
+    . snow      : firn              - young ice   _ ground
+
+            August 2027
+            1   5    10
+    Tongue  ###W####W#
+    Hollow  ###W####W#
+    Rim     ###W####W#
+
+    """
+  expect_in_august([:tongue, :hollow, :rim], "--visits 2 --booked 2027-08-09", CommandResult {
+    stdout,
+  })
+}
+
+test "--csv shows booked days as any other walks" with scenarios {
+  stdout = """
+    point,date,morning,evening,bare,cover_cm,oldest_exposed,walk_order
+    Tongue,2027-08-01,old ice,old ice,yes,0.0,1300 BC,
+    Tongue,2027-08-02,old ice,old ice,yes,0.0,1300 BC,
+    Tongue,2027-08-03,old ice,old ice,yes,0.0,1300 BC,2
+    Tongue,2027-08-04,old ice,old ice,yes,0.0,1300 BC,
+    Tongue,2027-08-05,old ice,old ice,yes,0.0,1300 BC,
+    Tongue,2027-08-06,old ice,old ice,yes,0.0,1300 BC,
+    Tongue,2027-08-07,old ice,old ice,yes,0.0,1300 BC,
+    Tongue,2027-08-08,old ice,old ice,yes,0.0,1300 BC,2
+    Tongue,2027-08-09,old ice,old ice,yes,0.0,1300 BC,
+    Tongue,2027-08-10,old ice,old ice,yes,0.0,1300 BC,
+    Hollow,2027-08-01,old ice,old ice,yes,0.0,2200 BC,
+    Hollow,2027-08-02,old ice,old ice,yes,0.0,2200 BC,
+    Hollow,2027-08-03,old ice,old ice,yes,0.0,2200 BC,1
+    Hollow,2027-08-04,old ice,old ice,yes,0.0,2200 BC,
+    Hollow,2027-08-05,old ice,old ice,yes,0.0,2200 BC,
+    Hollow,2027-08-06,old ice,old ice,yes,0.0,2200 BC,
+    Hollow,2027-08-07,old ice,old ice,yes,0.0,2200 BC,
+    Hollow,2027-08-08,old ice,old ice,yes,0.0,2200 BC,1
+    Hollow,2027-08-09,old ice,old ice,yes,0.0,2200 BC,
+    Hollow,2027-08-10,old ice,old ice,yes,0.0,2200 BC,
+
+    """
+  expect_in_august(
+    [:tongue, :hollow],
+    "--visits 2 --booked 2027-08-08 --booked 2027-08-03 --booked 2027-08-08 --csv",
+    CommandResult { stdout },
+  )
+}
+
+test "a booked day in the log has passed, and a later one is still ahead" with scenarios {
+  stdout = """
+    3 points, from 2027-08-01 to 2027-08-10. Old ice is at least 10 years old.
+
+    FIELD LOG
+    1 of 2 visits made.
+
+    Date        Point   Walked  Predicted cm  Measured cm
+    2027-08-03  Tongue  yes              0.0          0.0
+    2027-08-03  Hollow  yes              0.0            -
+
+    SURVEY PLAN
+    1 of 1 remaining visit, saving about 48.3% of the finds that emerge.
+
+    Visit 2: Mon 2027-08-09 (3 °C, 4 mm, 1 h of sun), booked
+    Order  Point   Surface  Oldest ice so far  Finds
+        1  Rim     old ice  AD 400             18.4%
+        2  Hollow  old ice  2200 BC            15.8%
+        3  Tongue  old ice  1300 BC            14.0%
+
+    WHEN OLDER ICE IS EXPOSED
+    Point   Exposed     Ice from
+    Tongue  2027-08-01  1300 BC
+    Hollow  2027-08-01  2200 BC
+    Rim     2027-08-01  AD 400
+
+    CALENDAR
+    W walk it   # old ice all day   + old ice for part of the day   X walked
+    . snow      : firn              - young ice   _ ground
+
+            August 2027
+            1   5    10
+    Tongue  ##X#####W#
+    Hollow  ##X#####W#
+    Rim     ########W#
+
+    """
+  expect_in_august(
+    [:tongue, :hollow, :rim],
+    "--visits 2 --booked 2027-08-03 --booked 2027-08-09 --log log.csv",
+    CommandResult { stdout },
+    log: "2027-08-03,Tongue,yes,0\n2027-08-03,Hollow,yes,\n",
+  )
+}
+
+test "a booked day before --survey-from has passed, and one on it hasn't" with scenarios {
+  stdout = """
+    2 points, from 2027-08-01 to 2027-08-10. Old ice is at least 10 years old.
+
+    SURVEY PLAN
+    2 of 2 visits, saving about 89.1% of the finds that emerge.
+
+    Visit 1: Tue 2027-08-03 (8 °C, 0 mm, 10 h of sun), booked
+    Order  Point   Surface  Oldest ice so far  Finds
+        1  Hollow  old ice  2200 BC            29.0%
+        2  Rim     old ice  AD 400             18.0%
+
+    Visit 2: Tue 2027-08-10 (2.5 °C, 0 mm, 2 h of sun)
+    Order  Point   Surface  Oldest ice so far  Finds
+        1  Hollow  old ice  2200 BC            26.0%
+        2  Rim     old ice  AD 400             16.1%
+
+    WHEN OLDER ICE IS EXPOSED
+    Point   Exposed     Ice from
+    Hollow  2027-08-01  2200 BC
+    Rim     2027-08-01  AD 400
+
+    CALENDAR
+    W walk it   # old ice all day   + old ice for part of the day
+    . snow      : firn              - young ice   _ ground
+
+            August 2027
+            1   5    10
+    Hollow  ##W######W
+    Rim     ##W######W
+
+    """
+  expect_in_august(
+    [:hollow, :rim],
+    "--visits 2 --booked 2027-08-02 --booked 2027-08-03 --survey-from 2027-08-03",
+    CommandResult { stdout },
+  )
+}
+
+test "a booked day is listed though an earlier visit leaves it nothing" with scenarios {
+  stdout = """
+    1 point, from 2027-08-01 to 2027-08-10. Old ice is at least 10 years old.
+
+    SURVEY PLAN
+    2 of 2 visits, saving about 96.4% of the finds that emerge.
+
+    Visit 1: Mon 2027-08-02 (7 °C, 0 mm, 9 h of sun)
+    Order  Point  Surface  Oldest ice so far  Finds
+        1  Ridge  ground   AD 850             96.4%
+
+    Visit 2: Mon 2027-08-09 (3 °C, 4 mm, 1 h of sun), booked
+    Nothing to walk.
+
+    WHEN OLDER ICE IS EXPOSED
+    Point  Exposed     Ice from
+    Ridge  2027-08-01  AD 850
+
+    CALENDAR
+    W walk it   # old ice all day   + old ice for part of the day
+    . snow      : firn              - young ice   _ ground
+
+           August 2027
+           1   5    10
+    Ridge  #W________
+
+    """
+  expect_in_august([:ridge], "--visits 2 --booked 2027-08-09", CommandResult { stdout })
+}
+
+test "a plan of one booked day may save nothing" with scenarios {
+  stdout = """
+    1 point, from 2027-08-01 to 2027-08-10. Old ice is at least 10 years old.
+
+    FIELD LOG
+    1 of 2 visits made.
+
+    Date        Point  Walked  Predicted cm  Measured cm
+    2027-08-04  Ridge  yes              0.0          0.0
+
+    SURVEY PLAN
+    1 of 1 remaining visit, saving nothing.
+
+    Visit 2: Sat 2027-08-07 (7.5 °C, 0 mm, 9 h of sun), booked
+    Nothing to walk.
+
+    WHEN OLDER ICE IS EXPOSED
+    Point  Exposed     Ice from
+    Ridge  2027-08-01  AD 850
+
+    CALENDAR
+    W walk it   # old ice all day   + old ice for part of the day   X walked
+    . snow      : firn              - young ice   _ ground
+
+           August 2027
+           1   5    10
+    Ridge  ##_X______
+
+    """
+  expect_in_august(
+    [:ridge],
+    "--visits 2 --booked 2027-08-07 --log log.csv",
+    CommandResult { stdout },
+    log: "2027-08-04,Ridge,yes,0\n",
+  )
+}
+
+test "a booked day after the last predicted one is refused" with scenarios {
+  expect_in_august(
+    [:tongue, :hollow, :rim],
+    "--visits 2 --booked 2027-08-04 --booked 2027-08-11",
+    failure(1, "--booked has 2027-08-11, but the predicted days are 2027-08-01 to 2027-08-10"),
+  )
+}
