@@ -50,7 +50,7 @@ pub fn plan(
   saved = if visits.all(visit => visit.stops.is_empty()) {
     "nothing"
   } else {
-    "about {percent(visits.sum(visit => visit.finds()), emerged)} of the finds that emerge"
+    "about {percent(survey.saved_finds(visits), emerged)} of the finds that emerge"
   }
 
   noun = if has_log { "remaining visit" } else { "visit" }

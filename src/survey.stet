@@ -356,6 +356,45 @@ fn ranked(visit: Visit, lying: [List<F64>]) -> Visit {
   Visit { day: visit.day, stops }
 }
 
+// Whether the booked days get their points before the other visits are placed, or afterwards and
+// from the latest back.
+type Order = booked_first | booked_last
+
+fn search(forecasts: [Forecast], limits: Limits, order: Order) -> List<Visit> {
+  proved require cover_the_same_days(forecasts)
+
+  var visits = limits.booked_days.map(day => Visit { day, stops: [] })
+  var ledger = Ledger(forecasts, limits.daily_survival())
+  match order {
+    :booked_first => improve(edit visits, edit ledger, forecasts, limits)
+    :booked_last => visits.reverse()
+  }
+
+  spec untouched = ledger
+  while visits.size < limits.visits_left() {
+    invariant ledger.tracks(visits, forecasts)
+    invariant if visits.is_empty() { identical(ledger, untouched) }
+
+    visit = best_visit(visits, ledger, forecasts, limits) else break
+    spec others = ledger
+    ledger.mark(visit, true, forecasts)
+    proof a_gainful_visit_saves_finds(others, ledger, visit, forecasts)
+    visits.push(visit)
+  }
+
+  improve(edit visits, edit ledger, forecasts, limits)
+  lying = List.filled_by(
+    forecasts.size,
+    point => lying_finds(forecasts[point], ledger.walked[point], ledger.survival),
+  )
+  visits
+    .map(visit => ranked(visit, lying))
+    .filter(visit => not visit.stops.is_empty() or limits.is_booked(visit.day))
+    .sorted_by(visit => visit.day)
+}
+
+pub fn saved_finds(visits: [Visit]) -> F64 { visits.sum(visit => visit.finds()) }
+
 // Returns the visits in date order.
 pub fn plan(forecasts: [Forecast], limits: Limits) -> List<Visit> {
   proved require cover_the_same_days(forecasts)
@@ -378,28 +417,10 @@ pub fn plan(forecasts: [Forecast], limits: Limits) -> List<Visit> {
     }
   }
 
-  var visits = limits.booked_days.map(day => Visit { day, stops: [] })
-  var ledger = Ledger(forecasts, limits.daily_survival())
-  improve(edit visits, edit ledger, forecasts, limits)  // This gives the booked days their points.
-  spec untouched = ledger
-  while visits.size < limits.visits_left() {
-    invariant ledger.tracks(visits, forecasts)
-    invariant if visits.is_empty() { identical(ledger, untouched) }
+  planned = search(forecasts, limits, :booked_first)
+  if limits.booked_days.is_empty() { return planned }
 
-    visit = best_visit(visits, ledger, forecasts, limits) else break
-    spec others = ledger
-    ledger.mark(visit, true, forecasts)
-    proof a_gainful_visit_saves_finds(others, ledger, visit, forecasts)
-    visits.push(visit)
-  }
-
-  improve(edit visits, edit ledger, forecasts, limits)
-  lying = List.filled_by(
-    forecasts.size,
-    point => lying_finds(forecasts[point], ledger.walked[point], ledger.survival),
-  )
-  visits
-    .map(visit => ranked(visit, lying))
-    .filter(visit => not visit.stops.is_empty() or limits.is_booked(visit.day))
-    .sorted_by(visit => visit.day)
+  // A booked day can't move, so it may hold on to points that another day should have had.
+  other = search(forecasts, limits, :booked_last)
+  if saved_finds(other) > saved_finds(planned) * worth_moving { other } else { planned }
 }

@@ -245,3 +245,38 @@ fn walks_on(day: Size, forecasts: [Forecast], points_per_visit: Size) -> List<Vi
     .filter(stops => stops.size == min(points_per_visit, bare.size))
     .map(stops => Visit { day, stops })
 }
+
+test "a booked day gives up its best point to an earlier visit, if the whole plan gains" {
+  // Having given A to the booked day and B to the day after, no single move would help.
+  skies: [Sky; 4] = [:heatwave, :heatwave, :frost, :frost]
+  forecasts = [
+    forecast_of(["ice,4000 BC,1"], skies, "A"),
+    forecast_of(["snow,2027,14", "ice,1650,1"], skies, "B"),
+  ]
+  limits = Limits {
+    ..one_visit,
+    visits: 2,
+    points_per_visit: 1,
+    booked_days: [2],
+    half_life_days: 14.0,
+  }
+
+  expect outline(forecasts, limits) == ["0 A", "2 B"]
+}
+
+test "the earlier of two booked days leaves a point that the later can reach" {
+  // After the first day, snow covers B and not A.
+  forecasts = [
+    forecast_of(["ice,4000 BC,1"], [:heatwave, :frost], "A"),
+    forecast_of(["ice,1650,1"], [:heatwave, :snow], "B"),
+  ]
+  limits = Limits {
+    ..one_visit,
+    visits: 2,
+    points_per_visit: 1,
+    booked_days: [0, 1],
+    half_life_days: 14.0,
+  }
+
+  expect outline(forecasts, limits) == ["0 B", "1 A"]
+}
