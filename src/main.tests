@@ -894,6 +894,58 @@ test "a booked day is listed, and its month drawn, even if no finds ever emerge"
   })
 }
 
+// All that --csv says of the snow, the ice and the log.
+fn prediction_in(sheet: Str) -> List<printed.Entry> {
+  printed.entries_in(sheet).map(entry => printed.Entry { ..entry, walk_order: none })
+}
+
+test "with any bookings, just those ahead are booked, and only the plan changes" (
+  season: Season,
+  bookings: [EarlyDay?; 4],
+  trip: EarlyDay?,
+) with scenarios {
+  dates = bookings.filter_map(day => season.date(try day))
+  booked = dates.map(date => "--booked {date}").join(" ")
+  rows = if trip is some(day) { "{season.date(day)},A,yes,0\n" } else { "" }
+  from = season.date(season.closed_days)
+  options = "--points-per-visit {season.points_per_visit} --survey-from {from}"
+
+  has_passed = dates.filter(date => date < from or trip is some(day) and date <= season.date(day))
+  ahead = Set.of(dates).difference(Set.of(has_passed)).keys().sorted().map(date => "{date}")
+  visits_left = max(season.visits - rows.count("yes"), 0)
+  with_tool(() => {
+    write_file("p.csv", mixed_points)
+    write_file("l.csv", mixed_layers)
+    write_file("w.csv", season.weather_csv())
+    result = run_with_log(rows, "{options} {booked}", season.visits)
+    if ahead.size > visits_left {
+      expect result is CommandResult { exit_code: 1, stdout: "", stderr, .. }
+        and stderr.contains(ahead.join(", "))
+      return
+    }
+
+    expect result.exit_code == 0 and booked_dates(result) == ahead
+    expect visit_dates(result).is_sorted() and visit_dates(result).size <= visits_left
+
+    sheet = run_with_log(rows, "{options} {booked} --csv", season.visits).stdout
+    unbooked = run_with_log(rows, "{options} --csv", season.visits).stdout
+    expect prediction_in(sheet) == prediction_in(unbooked)
+
+    walks = printed.walks_in_sheet(sheet)
+    expect printed.walks_in_plan(result.stdout) == walks
+    idle = visit_dates(result).filter(date => not walks.any(walk => "{walk.date}" == date))
+    expect idle.all(date => ahead.has(date))
+    expect result.stdout.count(", booked\nNothing to walk.\n") == idle.size
+    expect result.stdout.contains("saving nothing.") == (walks.is_empty() and not ahead.is_empty())
+
+    symbols = printed.calendar_in(result.stdout)
+    for entry in printed.entries_in(sheet) {
+      expect (entry.walk_order is not none) == (symbols.get((entry.point, entry.date)) == 'W')
+      expect entry.walk_order is none or entry.is_bare
+    }
+  })
+}
+
 // The cases that the owner gave with --booked. They differ only in their points, options and log.
 const august_weather = """
   date,temp_c,precip_mm,sunshine_h

@@ -20,7 +20,7 @@ pub fn walks_in_plan(report: Str) -> List<Walk> {
   var walks = List<Walk>(), date: Date? = none
   for line in section(report, "SURVEY PLAN", "WHEN OLDER ICE IS EXPOSED")[1..] {
     match line.words().list() {
-      [] | ["Order", ..] => {}
+      [] | ["Order", ..] | ["Nothing", "to", "walk."] => {}
       ["Visit", _, _, day, ..] => date = date_in(day)
       [order, point, ..] => walks.push(Walk {
         date: date else panic("a walk is in a visit"),

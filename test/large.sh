@@ -69,3 +69,10 @@ awk -F, '
     if (logged != 5000 || visits != 7) refuse("got " logged " logged rows and " visits " visits")
   }
 ' log days
+
+# Books a day that the log has passed, a winter's day and two summer days.
+"$PROGRAM" points layers weather --visits 12 --points-per-visit 50 --log log \
+  --booked 2028-08-20 --booked 2027-08-10 --booked 2028-01-15 --booked 2027-08-28 > report
+grep -q '^7 of 7 remaining visits' report
+booked=$(awk '/, booked$/ { printf "%s ", $4 }' report)
+[ "$booked" = "2027-08-28 2028-01-15 2028-08-20 " ] || { echo "got booked days $booked"; exit 1; }
