@@ -12,7 +12,7 @@ import ./forecast { Forecast, counts_as_old_ice, is_history_of, is_unthawed }
 import ./patch { Point }
 import ./report
 import ./sheet { BadInput }
-import ./survey { Limits, Visit, counts_only_new_finds, is_worth_walking }
+import ./survey { Limits, Visit, counts_only_new_finds, is_worth_walking, walks_nothing }
 import ./weather { Weather, is_in_order }
 
 type Years = Int where it >= 1, "has to be at least 1"
@@ -75,12 +75,43 @@ spec fn Options.is_open(self, date: Date) -> Bool {
   if @survey_from is some(from) { from.day_number() <= date.day_number() } else { true }
 }
 
+// Whether that date is booked, and neither --survey-from nor the log has passed it.
+spec fn Options.is_booked_ahead(self, date: Date, log: FieldLog, season: Weather) -> Bool {
+  @booked.has(date)
+    and @is_open(date)
+    and date.day_number() >= season.first_date().day_number() + log.first_open_day
+}
+
+spec fn Options.bookings_ahead(self, log: FieldLog, season: Weather) -> Int {
+  season.days.count(day => @is_booked_ahead(day.date, log, season))
+}
+
+spec fn is_outside(date: Date, season: Weather) -> Bool {
+  date < season.first_date() or date > season.last_date()
+}
+
 fn listed(dates: [Date]) -> Text {
   Set.of(dates).keys().sorted().map(date => "{date}").join(", ")
 }
 
 // The booked days from `first_day` on, as positions in the weather. Earlier ones have passed.
 fn booked_days(dates: [Date], season: Weather, first_day: Size) -> List<Size> {
+  claim fails == any date in dates { is_outside(date, season) }
+  claim if succeeds {
+    result.all_distinct(day => day) and every day in result { first_day <= day < season.days.size }
+  }
+
+  claim if succeeds {
+    every at, day in season.days { result.has(at) == (at >= first_day and dates.has(day.date)) }
+  }
+
+  claim if succeeds {
+    result.size == season.days.count(
+      day => dates.has(day.date)
+        and day.date.day_number() >= season.first_date().day_number() + first_day
+    )
+  }
+
   outside = dates.filter(date => date < season.first_date() or date > season.last_date())
   if not outside.is_empty() {
     fail Failure {
@@ -99,8 +130,21 @@ fn booked_days(dates: [Date], season: Weather, first_day: Size) -> List<Size> {
 }
 
 fn limits_of(options: Options, log: FieldLog, season: Weather, point_count: Size) -> Limits {
-  claim if options.booked.is_empty() {
-    fails == (options.survey_from is some(date) and date > season.last_date())
+  claim fails
+    == ((options.survey_from is some(date) and date > season.last_date())
+      or (any booked in options.booked { is_outside(booked, season) })
+      or options.bookings_ahead(log, season) > max(options.visits - log.visit_days.size, 0))
+
+  claim if succeeds {
+    result.has_room_for_bookings()
+      and result.booked_days.size == options.bookings_ahead(log, season)
+      and every day in result.booked_days { day < season.days.size }
+  }
+
+  claim if succeeds {
+    every at, day in season.days {
+      result.is_booked(at) == options.is_booked_ahead(day.date, log, season)
+    }
   }
 
   claim if succeeds {
@@ -181,6 +225,33 @@ fn outlook_of(options: Options, points: [Point], log: FieldLog, season: Weather)
     }
   }
 
+  // Every booked date that's still ahead has a visit, and no other visit counts as booked.
+  claim if succeeds {
+    every date in options.booked {
+      if options.is_booked_ahead(date, log, season) {
+        any visit in result.visits { season.days[visit.day].date == date }
+      }
+    }
+  }
+
+  claim if succeeds {
+    every visit in result.visits {
+      result.limits.is_booked(visit.day)
+        == options.is_booked_ahead(season.days[visit.day].date, log, season)
+    }
+  }
+
+  // The prediction owes nothing to the bookings, or to any other limit on the plan.
+  claim if succeeds {
+    every at, predicted in result.forecasts {
+      assumed = Climate(options.latitude, options.melt_factor)
+      identical(
+        predicted,
+        forecast.run(points[at], log.entries[at], season, assumed, options.min_age),
+      )
+    }
+  }
+
   // Each point has its own walks and depths, and nothing that was picked up is counted again.
   claim if succeeds {
     every point, predicted in result.forecasts {
@@ -213,12 +284,15 @@ fn outlook_of(options: Options, points: [Point], log: FieldLog, season: Weather)
   }
 
   // Nor is the team kept at home when there's something to pick up.
-  claim if succeeds and options.visits > log.visit_days.size and result.visits.is_empty() {
+  claim if succeeds and walks_nothing(result.visits) {
     every point in 0..points.size {
       every at, day in season.days {
-        not options.is_open(day.date)
-          or at < log.first_open_day
-          or not is_worth_walking(result.forecasts, point, at)
+        if options.is_open(day.date)
+            and at >= log.first_open_day
+            and is_worth_walking(result.forecasts, point, at) {
+          not options.booked.has(day.date)
+            and options.visits <= log.visit_days.size + options.bookings_ahead(log, season)
+        }
       }
     }
   }
@@ -230,6 +304,11 @@ fn outlook_of(options: Options, points: [Point], log: FieldLog, season: Weather)
     at => forecast.run(points[at], log.entries[at], season, climate, options.min_age),
   )
   visits = survey.plan(forecasts, limits)
+  prove every date in options.booked {
+    at = date.day_number() - season.first_date().day_number()
+    0 <= at < season.days.size and season.days[at].date == date
+  }
+
   Outlook { limits, forecasts, visits }
 }
 

@@ -22,6 +22,12 @@ pub fn Limits.visits_left(self) -> Size { max(@visits - @visits_made, 0) }
 
 pub fn Limits.is_booked(self, day: Size) -> Bool { @booked_days.has(day) }
 
+pub spec fn Limits.has_room_for_bookings(self) -> Bool {
+  @booked_days.size <= @visits_left()
+    and @booked_days.all_distinct(day => day)
+    and every day in @booked_days { day >= @first_day }
+}
+
 // A move has to gain more than rounding could, or two equal days might swap for ever.
 const worth_moving = 1.0001
 
@@ -56,9 +62,28 @@ pub spec fn is_allowed(visit: Visit, forecasts: [Forecast], limits: Limits) -> B
 
 spec fn are_on_separate_days(visits: [Visit]) -> Bool { visits.all_distinct(visit => visit.day) }
 
+pub spec fn has_visit_on(visits: [Visit], day: Int) -> Bool {
+  any visit in visits { visit.day == day }
+}
+
+pub spec fn walks_nothing(visits: [Visit]) -> Bool {
+  every visit in visits { visit.stops.is_empty() }
+}
+
 // Whether finds come out at that point on a day when it can be searched.
 pub spec fn is_worth_walking(forecasts: [Forecast], point: Int, day: Int) -> Bool {
   is_snow_free(forecasts, point, day) and forecasts[point].days[day].finds > 0.0
+}
+
+// Whether no point is worth walking on a booked day, nor on another if there's a visit to spare.
+pub spec fn has_nothing_in_reach(forecasts: [Forecast], limits: Limits) -> Bool {
+  limits.points_per_visit == 0 or every point, forecast in forecasts {
+    every day in limits.first_day..forecast.days.size {
+      if limits.is_booked(day) or limits.visits > limits.visits_made + limits.booked_days.size {
+        not is_worth_walking(forecasts, point, day)
+      }
+    }
+  }
 }
 
 pub spec fn cover_the_same_days(forecasts: [Forecast]) -> Bool {
@@ -219,6 +244,7 @@ fn Ledger.mark(edit self, visit: Visit, is_walked: Bool, forecasts: [Forecast]) 
   proved require @has_true_gains(forecasts)
   claim @has_true_gains(forecasts) and identical(@survival, old @survival)
   claim is_marked(old @walked, @walked, visit.day, visit.stops, is_walked)
+  claim if visit.stops.is_empty() { identical(self, old self) }
 
   for stop in visit.stops {
     @walked[stop.point][visit.day] = is_walked
@@ -257,8 +283,15 @@ fn best_visit_on(day: Size, gains: [List<F64>], forecasts: [Forecast], limits: L
 }
 
 // The visit that adds most on a free day, or none if none adds anything. The earlier day wins a
-// tie.
-fn best_visit(taken: [Visit], ledger: Ledger, forecasts: [Forecast], limits: Limits) -> Visit? {
+// tie. With `only_day`, no other is tried.
+fn best_visit(
+  taken: [Visit],
+  ledger: Ledger,
+  forecasts: [Forecast],
+  limits: Limits,
+  only_day: Size? = none,
+) -> Visit? {
+  claim if result is some(visit) { only_day is none or only_day == visit.day }
   claim if result is some(visit) { is_allowed(visit, forecasts, limits) }
   claim if result is some(visit) {
     every other in taken { other.day != visit.day }
@@ -268,10 +301,12 @@ fn best_visit(taken: [Visit], ledger: Ledger, forecasts: [Forecast], limits: Lim
     visit.stops.size > 0 and ledger.gains[visit.stops[0].point][visit.day] > 0.0
   }
 
-  claim if result is none and taken.is_empty() and limits.points_per_visit > 0 {
+  claim if result is some(visit) { visit.finds() > 0.0 }
+  claim if result is none and limits.points_per_visit > 0 {
     every day in limits.first_day..ledger.has_bare_point.size {
-      not ledger.has_bare_point[day]
-        or every point in 0..forecasts.size { not adds_finds(ledger.gains, forecasts, point, day) }
+      if (only_day is none or only_day == day) and not has_visit_on(taken, day) {
+        ledger.offers_nothing(forecasts, day)
+      }
     }
   }
 
@@ -279,6 +314,7 @@ fn best_visit(taken: [Visit], ledger: Ledger, forecasts: [Forecast], limits: Lim
   for day in limits.first_day..ledger.has_bare_point.size {
     invariant most >= 0.0 and (best is not none or most == 0.0)
 
+    if only_day is some(only) and day != only { continue }
     if not ledger.has_bare_point[day] or taken.any(visit => visit.day == day) { continue }
     candidate = best_visit_on(day, ledger.gains, forecasts, limits)
     if candidate.finds() > most {
@@ -299,11 +335,31 @@ fn improve(edit visits: List<Visit>, edit ledger: Ledger, forecasts: [Forecast],
   claim are_on_separate_days(visits)
   claim visits.size == old visits.size
   claim ledger.tracks(visits, forecasts)
+  claim keeps_booked_days(old visits, visits, limits)
+  claim if walks_nothing(visits) {
+    walks_nothing(old visits)
+      and identical(ledger, old ledger)
+      and ledger.offers_nothing_to(visits, forecasts, limits)
+  }
 
   var has_moved = true
   while has_moved {
+    invariant keeps_booked_days(old visits, visits, limits)
+    invariant if walks_nothing(visits) {
+      walks_nothing(old visits)
+        and identical(ledger, old ledger)
+        and (has_moved or ledger.offers_nothing_to(visits, forecasts, limits))
+    }
+
     has_moved = false
     for at in 0..visits.size {
+      invariant keeps_booked_days(old visits, visits, limits)
+      invariant if walks_nothing(visits) {
+        walks_nothing(old visits)
+          and identical(ledger, old ledger)
+          and ledger.offers_nothing_to(visits[..at], forecasts, limits)
+      }
+
       invariant ledger.tracks(visits, forecasts)
       invariant are_on_separate_days(visits)
 
@@ -311,20 +367,22 @@ fn improve(edit visits: List<Visit>, edit ledger: Ledger, forecasts: [Forecast],
       current = visits.remove(at)
       ledger.mark(current, false, forecasts)
       prove shows_walks(ledger.walked, forecasts, visits)
+      prove not has_visit_on(visits, current.day)
       spec others = ledger
       worth = current.stops.sum(stop => ledger.gains[stop.point][current.day])
-      rival: Visit? = if limits.is_booked(current.day) {
-        best_visit_on(current.day, ledger.gains, forecasts, limits)
-      } else {
-        best_visit(visits, ledger, forecasts, limits)
-      }
-
-      if rival is some(best) and best.finds() > worth * worth_moving {
+      prove if current.stops.is_empty() { worth * worth_moving == 0.0 }
+      only_day: Size? = if limits.is_booked(current.day) { current.day } else { none }
+      if best_visit(visits, ledger, forecasts, limits, only_day) is some(best)
+          and best.finds() > worth * worth_moving {
         visits.insert(at, best)
         ledger.mark(best, true, forecasts)
         proof a_gainful_visit_saves_finds(others, ledger, best, forecasts)
         has_moved = true
       } else {
+        prove if current.stops.is_empty() and limits.points_per_visit > 0 {
+          ledger.offers_nothing(forecasts, current.day)
+        }
+
         visits.insert(at, current)
         ledger.mark(current, true, forecasts)
         proof visits_decide_the_walks(walks, ledger.walked, forecasts, visits)
@@ -356,24 +414,58 @@ fn ranked(visit: Visit, lying: [List<F64>]) -> Visit {
   Visit { day: visit.day, stops }
 }
 
+// Drops the visits that have nothing to walk, unless they're booked, and puts the rest in date
+// order.
+fn itinerary(visits: [Visit], limits: Limits) -> List<Visit> {
+  proved require are_on_separate_days(visits)
+  claim result.size <= visits.size
+  claim every at in 1..result.size { result[at - 1].day < result[at].day }
+  claim every visit in result { visit.stops.size > 0 or limits.is_booked(visit.day) }
+  claim every visit in result {
+    any given in visits { identical(given, visit) }
+  }
+
+  claim every given in visits {
+    if given.stops.size > 0 or limits.is_booked(given.day) {
+      any visit in result { identical(given, visit) }
+    }
+  }
+
+  visits
+    .filter(visit => not visit.stops.is_empty() or limits.is_booked(visit.day))
+    .sorted_by(visit => visit.day)
+}
+
 // Whether the booked days get their points before the other visits are placed, or afterwards and
 // from the latest back.
 type Order = booked_first | booked_last
 
 fn search(forecasts: [Forecast], limits: Limits, order: Order) -> List<Visit> {
-  proved require cover_the_same_days(forecasts)
+  proved require cover_the_same_days(forecasts), limits.has_room_for_bookings()
+  claim result.size <= limits.visits_left()
+  claim every visit in result { is_allowed(visit, forecasts, limits) }
+  claim every visit in result { counts_only_new_finds(visit, forecasts) }
+  claim every at in 1..result.size { result[at - 1].day < result[at].day }
+  claim every visit in result { visit.stops.size > 0 or limits.is_booked(visit.day) }
+  claim every day in limits.booked_days { has_visit_on(result, day) }
+  claim if walks_nothing(result) { has_nothing_in_reach(forecasts, limits) }
 
   var visits = limits.booked_days.map(day => Visit { day, stops: [] })
   var ledger = Ledger(forecasts, limits.daily_survival())
+  spec untouched = ledger
   match order {
     :booked_first => improve(edit visits, edit ledger, forecasts, limits)
     :booked_last => visits.reverse()
   }
 
-  spec untouched = ledger
   while visits.size < limits.visits_left() {
     invariant ledger.tracks(visits, forecasts)
-    invariant if visits.is_empty() { identical(ledger, untouched) }
+    invariant every day in limits.booked_days { has_visit_on(visits, day) }
+    invariant if walks_nothing(visits) {
+      identical(ledger, untouched)
+        and visits.size == limits.booked_days.size
+        and every visit in visits { limits.is_booked(visit.day) }
+    }
 
     visit = best_visit(visits, ledger, forecasts, limits) else break
     spec others = ledger
@@ -387,17 +479,21 @@ fn search(forecasts: [Forecast], limits: Limits, order: Order) -> List<Visit> {
     forecasts.size,
     point => lying_finds(forecasts[point], ledger.walked[point], ledger.survival),
   )
-  visits
-    .map(visit => ranked(visit, lying))
-    .filter(visit => not visit.stops.is_empty() or limits.is_booked(visit.day))
-    .sorted_by(visit => visit.day)
+  scored = visits.map(visit => ranked(visit, lying))
+  prove every visit in scored { is_allowed(visit, forecasts, limits) }
+  prove every visit in scored { counts_only_new_finds(visit, forecasts) }
+  prove every day in limits.booked_days { has_visit_on(scored, day) }
+  prove if walks_nothing(scored) { walks_nothing(visits) }
+  prove if walks_nothing(visits) { has_nothing_in_reach(forecasts, limits) }
+  itinerary(scored, limits)
 }
 
 pub fn saved_finds(visits: [Visit]) -> F64 { visits.sum(visit => visit.finds()) }
 
 // Returns the visits in date order.
 pub fn plan(forecasts: [Forecast], limits: Limits) -> List<Visit> {
-  proved require cover_the_same_days(forecasts)
+  proved require cover_the_same_days(forecasts), limits.has_room_for_bookings()
+  claim every day in limits.booked_days { has_visit_on(result, day) }
   claim result.is_empty() or limits.visits_made + result.size <= limits.visits
   claim every visit in result { is_allowed(visit, forecasts, limits) }
   claim every visit in result { counts_only_new_finds(visit, forecasts) }
@@ -407,15 +503,7 @@ pub fn plan(forecasts: [Forecast], limits: Limits) -> List<Visit> {
   claim every visit in result { visit.stops.size > 0 or limits.is_booked(visit.day) }
 
   // The team is sent out if there's anything to pick up.
-  claim if limits.visits > limits.visits_made
-      and limits.points_per_visit > 0
-      and result.is_empty() {
-    every point, forecast in forecasts {
-      every day in limits.first_day..forecast.days.size {
-        not is_worth_walking(forecasts, point, day)
-      }
-    }
-  }
+  claim if walks_nothing(result) { has_nothing_in_reach(forecasts, limits) }
 
   planned = search(forecasts, limits, :booked_first)
   if limits.booked_days.is_empty() { return planned }

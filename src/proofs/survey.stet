@@ -85,11 +85,31 @@ spec fn saves_finds(walked: [List<Bool>], forecasts: [Forecast], survival: Survi
   }
 }
 
-// Whether the ledger has just these visits, and any visits save something between them.
+// Whether the ledger has just these visits, and any walks save something between them.
 spec fn Ledger.tracks(self, visits: [Visit], forecasts: [Forecast]) -> Bool {
   shows_walks(@walked, forecasts, visits)
     and @has_true_gains(forecasts)
-    and (visits.is_empty() or saves_finds(@walked, forecasts, @survival))
+    and (walks_nothing(visits) or saves_finds(@walked, forecasts, @survival))
+}
+
+spec fn Ledger.offers_nothing(self, forecasts: [Forecast], day: Int) -> Bool {
+  @has_bare_point.get(day) != true
+    or every point in 0..forecasts.size { not adds_finds(@gains, forecasts, point, day) }
+}
+
+spec fn Ledger.offers_nothing_to(
+  self,
+  visits: [Visit],
+  forecasts: [Forecast],
+  limits: Limits,
+) -> Bool {
+  limits.points_per_visit == 0 or every visit in visits { @offers_nothing(forecasts, visit.day) }
+}
+
+spec fn keeps_booked_days(before: [Visit], after: [Visit], limits: Limits) -> Bool {
+  after.size == before.size and every at, visit in before {
+    if limits.is_booked(visit.day) { after[at].day == visit.day }
+  }
 }
 
 proof fn a_gainful_visit_saves_finds(
