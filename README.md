@@ -50,6 +50,14 @@ Add `--log example/log.csv` to the same command, and it plans the rest of the se
 
 "Predicted cm" is that evening's cover before its correction. The plan's share counts only the proposed walks.
 
+If the helicopter is already booked, add `--booked DATE` for each such day. It becomes one of the visits, and the others are placed around it. Here's the first command with `--booked 2027-08-20`, when most of the patch is under snow:
+
+    Visit 2: Fri 2027-08-20 (3.7 °C, 0 mm, 8.6 h of sun), booked
+    Order  Point   Surface  Oldest ice so far  Finds
+        1  Ryggen  ground   AD 1850             0.1%
+
+A booked day with no point worth walking is still listed and counted, with "Nothing to walk." One that's before `--survey-from`, or on or before the log's latest date, has passed and is ignored, so the same command serves all season. The log says whether you went.
+
 ## The files
 Each is CSV in UTF-8 with a header, and other columns are ignored. Semicolons, decimal commas and dates such as 30.06.2027 are read too.
 
@@ -81,6 +89,7 @@ A day that's left out, or lacks a value, stops the run: `the weather is missing 
 |-|-|
 | `--visits N` | The most days that the team can spend on the patch in the whole season, counting each date with a walk in the log. Required |
 | `--log FILE` | The field log. No day is proposed up to and including its latest date |
+| `--booked DATE` | A day that has to be one of the visits, unless it has passed. Give it once for each day, in any order; a repeat counts once. A date outside the predicted days is refused, and so are more days ahead than the allowance has left |
 | `--points-per-visit N` | The most points that the team can walk in a day. It limits only proposals, and there's no limit by default |
 | `--survey-from DATE` | Propose no earlier day. Give today's date once the season has begun |
 | `--start DATE`, `--end DATE` | The day when the layers were measured, and the last to predict. They default to the weather's first and last |
@@ -90,7 +99,7 @@ A day that's left out, or lacks a value, stops the run: `the weather is missing 
 | `--melt-factor N` | Scales all melting (1). Adjust it until `cover_cm` follows your stakes |
 | `--csv` | Print a row for each point and day in place of the report, with the depth that covers the old ice, and the walking order. With a log, the last column is `walked` |
 
-It exits with 1 if it refuses the data, 2 for a wrong option or a file that it can't read, and 3 if output was lost.
+It exits with 1 if it refuses the data or a booking, 2 for a wrong option or a file that it can't read, and 3 if output was lost.
 
 ## The model
 The rates are typical values, and haven't been checked against a real patch. Each day, at each point:
@@ -100,7 +109,7 @@ The rates are typical values, and haven't been checked against a real patch. Eac
 4. **A tenth of the meltwater refreezes** in the snow just above the ice, as far as there's room.
 5. **A logged depth corrects the cover,** even in a frost, and later days go on from there. An excess comes off the top, and any old ice that this uncovers is exposed that day. A shortfall goes on top as snow of 400 kg/m³. No melting, exposure or finds are undone, so ice that was melted too early isn't put back.
 
-Finds emerge in proportion to the old ice that melts, times the square root of its age, and then decay. A point's first old ice also carries as many as 10 cm of it holds. A logged walk picks up all that lies at its point if the corrected evening is old ice or ground, and otherwise nothing. So log a depth of 0 where you found a point bare. The plan takes the visits that save most, and then moves each while that helps. It's a good plan, but not always the best possible.
+Finds emerge in proportion to the old ice that melts, times the square root of its age, and then decay. A point's first old ice also carries as many as 10 cm of it holds. A logged walk picks up all that lies at its point if the corrected evening is old ice or ground, and otherwise nothing. So log a depth of 0 where you found a point bare. The plan takes the visits that save most, and then moves each while that helps. A booked day only changes its points, which are tried both before and after the other visits are placed. It's a good plan, but not always the best possible.
 
 ## What's proved, and what's tested
 All of this is proved for every run that finishes.
@@ -126,9 +135,14 @@ All of this is proved for every run that finishes.
 
 **The plan**
 - It's empty, or its visits and those made are together no more than `--visits`. It has no more points in a visit than `--points-per-visit`, and no day before `--survey-from`.
-- No day has two visits, no visit has a point twice, and no visit is empty.
+- No day has two visits, no visit has a point twice, and no visit is empty unless it's booked.
 - A point is only walked when no snow settles on it that day, and its top layer is old ice, or it's bare ground, both morning and evening. Snow from an earlier day, whether it fell or a correction added it, keeps it out of the plan until a day above 0 °C or a correction that takes something off, or for at least four years of frost.
-- If some of the allowance is left, the plan isn't empty if some point yields finds on a day when it's bare and open to survey. That it also goes back for finds from earlier days, and uses the rest of the allowance, is only tested.
+- The plan has a walk if some point yields finds on a day when it's bare and open to survey, and either that day is booked or the bookings leave some of the allowance. That it also goes back for finds from earlier days, and uses the rest of the allowance, is only tested.
+
+**Booked days,** from the options' dates on
+- Every booked day that's still ahead has a visit, and no other visit counts as booked. Printing ", booked" is only tested.
+- The bookings are refused just when a date is outside the predicted days, or more days are ahead than the allowance has left. The message and the exit code are only tested.
+- The predicted snow, ice and finds don't depend on the bookings.
 
 **The weather,** from the file's rows on
 - Every value in every row is checked, and a row that lacks one gives no reading.
@@ -138,9 +152,9 @@ All of this is proved for every run that finishes.
 **Only tested**
 - Reading the command line and the CSV, with its numbers and dates, and giving each point its own rows. That includes reading and refusing the log's rows.
 - The amounts of sleet, of snow on steep slopes, and of sunlight, packing, melt, refreezing, cover and finds. So the day on which a cover melts away is only as good as those.
-- How good the plan is, and the walking order.
-- All that's printed. The calendar's table of walks and the CSV's are proved to match the plan. On generated seasons, a test reads the report, the calendar and `--csv` back, and compares them with the plan and with each other. Another compares them with generated logs.
+- How good the plan is, including the points chosen for a booked day, and the walking order.
+- All that's printed. The calendar's table of walks and the CSV's are proved to match the plan. On generated seasons, a test reads the report, the calendar and `--csv` back, and compares them with the plan and with each other. Others compare them with generated logs and bookings.
 
 **Checked on every run:** the share of finds that lasts a day, which comes from `--half-life`, is above 0 and at most 1. The proof that the plan isn't empty relies on that.
 
-A year of 10,000 points takes about 3 seconds and 200 MB. Reading a log takes about 0.5 KB for each row.
+A year of 10,000 points takes about 3 seconds and 200 MB. With `--booked`, the planning takes about twice as long. Reading a log takes about 0.5 KB for each row.

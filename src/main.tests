@@ -228,6 +228,11 @@ test "the README's example" with scenarios {
     write_file("w.csv", example_weather)
     expect visit_dates(run_with("--points-per-visit 3", 3))
       == ["2027-07-29", "2027-08-29", "2027-09-18"]
+    expect run_with("--points-per-visit 3 --booked 2027-08-20", 3).stdout.contains("""
+      Visit 2: Fri 2027-08-20 (3.7 °C, 0 mm, 8.6 h of sun), booked
+      Order  Point   Surface  Oldest ice so far  Finds
+          1  Ryggen  ground   AD 1850             0.1%
+      """)
 
     write_file("log.csv", example_log)
     result = run_with("--points-per-visit 3 --log log.csv", 3)
