@@ -112,49 +112,52 @@ The rates are typical values, and haven't been checked against a real patch. Eac
 Finds emerge in proportion to the old ice that melts, times the square root of its age, and then decay. A point's first old ice also carries as many as 10 cm of it holds. A logged walk picks up all that lies at its point if the corrected evening is old ice or ground, and otherwise nothing. So log a depth of 0 where you found a point bare. The plan takes the visits that save most, and then moves each while that helps. A booked day only changes its points, which are tried both before and after the other visits are placed. It's a good plan, but not always the best possible.
 
 ## What's proved, and what's tested
-All of this is proved for every run that finishes.
+All of this is proved for every run that finishes. Most of the proofs begin once the input has been read, and end before the answer is printed: see "Only tested" below.
 
 **The layers**
 - They stay in age order, and none that was measured is later than the first day. Turning a written year into a day, and counting a layer's age in years, are only tested.
 - A row that lists snow or firn is never read as ice, whatever density it gives. No point is dropped or given another's terrain when its layers are read.
-- Each day begins with the layers that the day before left, or the first with those that were measured, and with any snowfall on top. The forecast's morning and evening name the layer that's really on top.
-- A layer that's still covered after a day's melting has lost nothing. Melting only removes whole layers from the top, and thins the next, and what it reports as melted is exactly that.
+- The first day begins with the measured layers, and each later day with those that the day before left. Any snowfall goes on top. The surface that's predicted for a morning or an evening is the layer that's really on top.
+- A layer that's still covered after a day's melting has lost nothing. Melting only removes whole layers from the top, and thins the next. Exactly that counts as melted.
 - Apart from a correction, each day a point's water changes by exactly its snowfall less its runoff, and nothing runs off at 0 °C or below.
-- Snow settles from 0.001 mm at up to 1.999 °C, on slopes up to 59.999° with a drift of at least 0.001. None settles on a dry day, from 2 °C, from 60° or with no drift. To within a gram, it's never more than the precipitation times the drift, and it's all of that in a frost on slopes up to 35°.
+- No snow settles on a dry day, at 2 °C or above, on a slope of 60° or more, or with a drift of 0. Otherwise some always does, if each value is at least 0.001 clear of those limits.
+- The snow that settles is never more than the precipitation times the drift. In a frost, on a slope of up to 35°, it's all of that. Both hold to within a gram per m².
 
-**The field log,** from its entries on
+**The field log**
 - Each point gets its own walks and depths, and nothing is corrected without a depth.
-- On a measured evening, the layers over the old ice or the ground are as deep as was measured, to within 0.1 cm, and are gone only if that was 0. Each layer's thickness is counted in whole nanometres. The `cover_cm` that's printed is only tested.
+- On a measured evening, the layers over the old ice or the ground are as deep as was measured, to within 0.1 cm, and are gone only if that was 0. The `cover_cm` that's printed is only tested.
 - A correction either takes from the top downwards, or lays snow of 400 kg/m³ with that day's date. It takes no old ice, and undoes no exposure or finds.
 - The visits made are just the dates with a walk, and every proposed day is later than every entry.
-- A proposed walk saves something, and no more than has emerged at its point since the last logged walk on an evening of old ice or ground. The exact amount, and that a walk over a cover picks up nothing, are only tested.
+- A proposed walk saves something, and no more than has emerged at its point since the last logged walk on an evening of old ice or ground. Three things are only tested: the exact amount, that two proposed walks never count the same finds, and that a logged walk over a cover picks up nothing.
 
 **Exposures and finds**
 - An exposure is of old ice that was uncovered on that date, and is older than all before it. Whenever old ice is uncovered, it or older ice has been listed by then.
-- A day has finds only if it uncovers old ice, and always has some if the morning's top is old ice that melts.
+- Finds emerge only on a day when old ice is on top for at least part of it. Some always do if it's on top in the morning, and melts.
 
 **The plan**
-- It's empty, or its visits and those made are together no more than `--visits`. It has no more points in a visit than `--points-per-visit`, and no day before `--survey-from`.
+- Visits made and proposed together never exceed `--visits`, unless those made already do, and then none is proposed. The plan has no more points in a visit than `--points-per-visit`, and no day before `--survey-from`.
 - No day has two visits, no visit has a point twice, and no visit is empty unless it's booked.
-- A point is only walked when no snow settles on it that day, and its top layer is old ice, or it's bare ground, both morning and evening. Snow from an earlier day, whether it fell or a correction added it, keeps it out of the plan until a day above 0 °C or a correction that takes something off, or for at least four years of frost.
-- The plan has a walk if some point yields finds on a day when it's bare and open to survey, and either that day is booked or the bookings leave some of the allowance. That it also goes back for finds from earlier days, and uses the rest of the allowance, is only tested.
+- A point is only walked when no snow settles on it that day, and its top layer is old ice, or it's bare ground, both morning and evening.
+- Snow from an earlier day, whether it fell or a correction added it, keeps a point out of the plan while the frost lasts, unless a correction takes something off. That's proved for frosts of up to four years.
+- The plan has at least one walk if finds emerge at a bare point on a day that the team can go: a booked day that's still ahead, or any day open to survey if there's a visit to spare. That it also goes back for finds from earlier days is only tested.
+- It isn't proved to use the rest of the allowance, and doesn't always. With `--points-per-visit`, it can leave a visit unused that would have saved something (see REVIEWS.md).
 
-**Booked days,** from the options' dates on
-- Every booked day that's still ahead has a visit, and no other visit counts as booked. Printing ", booked" is only tested.
-- The bookings are refused just when a date is outside the predicted days, or more days are ahead than the allowance has left. The message and the exit code are only tested.
+**Booked days**
+- Every booked day that's still ahead has a visit, and no other visit counts as booked.
+- The bookings are refused just when a date is outside the predicted days, or more days are ahead than the allowance has left.
 - The predicted snow, ice and finds don't depend on the bookings.
 
-**The weather,** from the file's rows on
+**The weather**
 - Every value in every row is checked, and a row that lacks one gives no reading.
-- The span runs from `--start` to `--end`, or else as far as the file's dates.
-- If the rows are sound, the weather is accepted exactly when every day of the span has a reading, and each day gets its own row's. Otherwise the gaps that are named hold just the days that have none. Wording them is only tested.
+- The predicted days run from `--start` to `--end`, or else as far as the file's dates.
+- If no row is refused, the weather is accepted exactly when every predicted day has a reading, and each day gets its own row's. Otherwise the refusal names just the days that have none.
 
 **Only tested**
 - Reading the command line and the CSV, with its numbers and dates, and giving each point its own rows. That includes reading and refusing the log's rows.
 - The amounts of sleet, of snow on steep slopes, and of sunlight, packing, melt, refreezing, cover and finds. So the day on which a cover melts away is only as good as those.
 - How good the plan is, including the points chosen for a booked day, and the walking order.
-- All that's printed. The calendar's table of walks and the CSV's are proved to match the plan. On generated seasons, a test reads the report, the calendar and `--csv` back, and compares them with the plan and with each other. Others compare them with generated logs and bookings.
+- All that's printed, including a refusal's words and exit code. But the lists of walks behind the calendar's `W` and the CSV's `walk_order` are proved to match the plan. On generated seasons, a test reads the report, the calendar and `--csv` back, and compares them with the plan and with each other. Others compare them with generated logs and bookings.
 
-**Checked on every run:** the share of finds that lasts a day, which comes from `--half-life`, is above 0 and at most 1. The proof that the plan isn't empty relies on that.
+**Checked on every run:** the share of finds that lasts a day, which comes from `--half-life`, is above 0 and at most 1. The proof that the plan has a walk relies on that.
 
 A year of 10,000 points takes about 3 seconds and 200 MB. With `--booked`, the planning takes about twice as long. Reading a log takes about 0.5 KB for each row.
