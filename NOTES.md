@@ -1,7 +1,7 @@
 # Notes
 
 ## Open questions about the spec
-- **What if more booked days are still ahead than the allowance has left?** The ticket doesn't say, and any plan would break rule 5 or rule 9. So the run is refused with exit 1, naming those days, even with `--csv`. That includes one booked day after the log has used the allowance up. Raise `--visits`, or drop a booking.
+None.
 
 ## Rules that must always hold
 1. Layers stay in age order, with the oldest at the bottom.
@@ -51,6 +51,7 @@
 
 ### With booked days
 - A booked date outside the predicted days is refused, even if it has passed. All such dates are named.
+- More booked days ahead than the allowance has left are refused with exit 1, naming those days, even with `--csv`. That includes one booked day after the log has used the allowance up.
 - A booked day that has passed uses none of the allowance, unless the log has a walk on it.
 - Booking a day doesn't open a point that's under snow. If all are, the day has "Nothing to walk."
 - Another visit may take all that a booked day would have saved, if the whole plan then saves more.
