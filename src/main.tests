@@ -1253,3 +1253,88 @@ test "a booked day after the last predicted one is refused" with scenarios {
     failure(1, "--booked has 2027-08-11, but the predicted days are 2027-08-01 to 2027-08-10"),
   )
 }
+
+// The cases that the owner gave with five faults.
+fn with_two_points(scene: fn()) {
+  with_tool(() => {
+    write_file("p.csv", "point,slope_deg,aspect_deg,shade,drift\nTongue,10,,0,1\nHollow,5,,0.5,1\n")
+    write_file(
+      "l.csv",
+      """
+        point,kind,formed,thickness_cm,density_kg_m3
+        Tongue,ice,1300 BC,200,
+        Hollow,snow,2027,12,
+        Hollow,ice,400,150,
+
+        """,
+    )
+    write_file(
+      "w.csv",
+      """
+        date,temp_c,precip_mm,sunshine_h
+        2027-08-01,6,0,8
+        2027-08-02,7,0,10
+        2027-08-03,5,0,4
+        2027-08-04,8,0,9
+        2027-08-05,6,0,6
+        2027-08-06,4,0,3
+        2027-08-07,-2,6,0
+
+        """,
+    )
+    scene()
+  })
+}
+
+test "a log with its depths under another heading is refused" with scenarios {
+  (log, heading) = each(
+    ("date,point,walked,depth_cm\n2027-08-02,Tongue,yes,300\n", "depth_cm"),
+    ("date;point;walked;notes;Snow (CM)\n2027-08-02;Tongue;yes;drifted over;300\n", "Snow (CM)"),
+  )
+  with_two_points(() => {
+    write_file("log.csv", log)
+    expect run_with("--log log.csv") == failure(
+      1,
+      "log.csv: the column {heading} would be ignored"
+        + " (name it cover_cm, or add an empty cover_cm if it holds something else)",
+    )
+  })
+}
+
+test "a log with cover_cm may have other depths too" with scenarios {
+  stdout = """
+    2 points, from 2027-08-01 to 2027-08-07. Old ice is at least 10 years old.
+
+    FIELD LOG
+    1 of 2 visits made.
+
+    Date        Point   Walked  Predicted cm  Measured cm
+    2027-08-02  Tongue  yes              0.0        300.0
+
+    SURVEY PLAN
+    1 of 1 remaining visit, saving about 41.4% of the finds that emerge.
+
+    Visit 2: Fri 2027-08-06 (4 °C, 0 mm, 3 h of sun)
+    Order  Point   Surface  Oldest ice so far  Finds
+        1  Hollow  old ice  AD 400             41.4%
+
+    WHEN OLDER ICE IS EXPOSED
+    Point   Exposed     Ice from
+    Tongue  2027-08-01  1300 BC
+    Hollow  2027-08-02  AD 400
+
+    CALENDAR
+    W walk it   # old ice all day   + old ice for part of the day   X walked
+    . snow      : firn              - young ice   _ ground
+
+            August 2027
+            1   5
+    Tongue  #X.....
+    Hollow  .+###W.
+
+    """
+  with_two_points(() => {
+    write_file("log.csv", "date,point,walked,cover_cm,find_depth_cm\n2027-08-02,Tongue,yes,300,2\n")
+    expect run_with("--log log.csv") == CommandResult { stdout }
+  })
+}
