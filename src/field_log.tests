@@ -64,3 +64,42 @@ test "a faulty row is refused by its line" {
   )
   expect refusal("{header}2027-07-01,A,yes,\n{row}\n") == "line 3: {reason}"
 }
+
+table Piece | text: Str {
+  nothing   | ""
+  space     | " "
+  bracket   | "("
+  snow      | "snø_"
+  note      | "note"
+  depth     | "depth"
+  unit      | "cm"
+}
+
+test "a depth is never dropped under a heading that speaks of one" (
+  pieces: [Piece; 3],
+  capitals: [Bool; 5],
+  is_first: Bool,
+  has_cover: Bool,
+  has_row: Bool,
+  has_semicolons: Bool,
+) {
+  var heading = ""
+  for at, letter in pieces.map(piece => piece.text).join("").trim().char_list() {
+    heading.add(if capitals[at % 5] { "{letter}".upper_ascii() } else { "{letter}" })
+  }
+
+  var columns: List<(Text, Text)> = [("date", "2027-07-02"), ("point", "A"), ("walked", "yes")]
+  if has_cover { columns.push(("cover_cm", "12")) }
+  columns.insert(if is_first { 0 } else { columns.size }, (heading, "300"))
+  separator = if has_semicolons { ";" } else { "," }
+  var text = columns.map(column => column.0).join(separator) + "\n"
+  if has_row { text.add(columns.map(column => column.1).join(separator)) }
+
+  if not has_cover and pieces.any(piece => piece is :depth | :unit) {
+    expect refusal(text).contains(heading) and refusal(text).contains("cover_cm")
+  } else {
+    cover_cm: CoverCm? = if has_cover { 12.0 } else { none }
+    expect load(text).entries[0].values()
+      == List.filled(if has_row { 1 } else { 0 }, Entry { is_walked: true, cover_cm })
+  }
+}
