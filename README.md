@@ -82,6 +82,8 @@ Each is CSV in UTF-8 with a header, and other columns are ignored. Semicolons, d
 | | `walked` | `yes` or `no`. A row with `no` needs a depth |
 | | `cover_cm` (optional) | 0 to 10000: the depth that evening over the old ice, or over the ground where there's none |
 
+In the log, depths under any heading other than `cover_cm` are ignored. So a log that has no `cover_cm` is refused if one of its headings contains `depth` or `cm`, in any letter case.
+
 A day that's left out, or lacks a value, stops the run: `the weather is missing for 2027-07-02, 2027-07-04 to 2027-07-06`.
 
 ## Options

@@ -1,7 +1,7 @@
 // What the team has walked and measured so far in the season.
 import time
 import ./patch { Point }
-import ./sheet { Row }
+import ./sheet { Clue, Row }
 import ./weather { Weather, date_of }
 
 // The depth over the old ice in the evening, or over the ground where there's none.
@@ -61,7 +61,8 @@ pub fn parse(text: Str, points: [Point], season: Weather) -> FieldLog {
   for at, point in points { positions[point.name] = at }
 
   var log = FieldLog.empty(points.size)
-  for row in sheet.rows(text, ["date", "point", "walked"], ["cover_cm"]) {
+  clues = [Clue { word: "depth", column: "cover_cm" }, Clue { word: "cm", column: "cover_cm" }]
+  for row in sheet.rows(text, ["date", "point", "walked"], ["cover_cm"], clues) {
     name = row.text("point")
     point = positions.get(name) else fail row.refusal("there's no point named \"{name}\"")
     date = date_of(row)

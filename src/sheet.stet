@@ -6,18 +6,22 @@ pub data BadInput { message: Text }
 
 pub type Row { pub readonly line: Int, cells: Map<Text, Text>, separator: csv.Separator }
 
+// A word in lower case that gives a heading away as meant for an optional column.
+pub data Clue { word: Str, column: Str }
+
 // Columns are found by name, and others are ignored. Blank rows are skipped.
-pub fn rows(text: Str, required: [Str], optional: [Str] = []) -> List<Row> {
-  named_rows(text, required, optional) catch csv.ParseError(e) {
+pub fn rows(text: Str, required: [Str], optional: [Str] = [], clues: [Clue] = []) -> List<Row> {
+  named_rows(text, required, optional, clues) catch csv.ParseError(e) {
     fail BadInput { message: "line {e.line}: {e.kind.message()}" }
   }
 }
 
-fn named_rows(text: Str, required: [Str], optional: [Str]) -> List<Row> {
+fn named_rows(text: Str, required: [Str], optional: [Str], clues: [Clue]) -> List<Row> {
   separator = separator_of(text, required)
   var reader = csv.reader(text, separator), found = List<Row>()
   names = read_header(edit reader)
   check_header(names, required, optional, reader.line)
+  check_clues(names, reader.row, clues)
   while next_filled_row(edit reader) {
     if reader.row.size != names.size {
       fail csv.ParseError { line: reader.line, kind: :wrong_cell_count }
@@ -74,6 +78,18 @@ fn check_header(names: [Text], required: [Str], optional: [Str], line: Size) {
     (quantity, _) = column.cut('_')
     if names.first_where(name => name.starts_with(quantity)) is some(name) {
       fail BadInput { message: "the column {name} has to be named {column}" }
+    }
+  }
+}
+
+// `headings` has the names as they were written.
+fn check_clues(names: [Text], headings: [Text], clues: [Clue]) {
+  for clue in clues {
+    if names.any(name => name == clue.column) { continue }
+    at = names.find_where(name => name.contains(clue.word)) else continue
+    fail BadInput {
+      message: "the column {headings[at].trim()} would be ignored (name it {clue.column},"
+        + " or add an empty {clue.column} if it holds something else)",
     }
   }
 }
