@@ -1338,3 +1338,13 @@ test "a log with cover_cm may have other depths too" with scenarios {
     expect run_with("--log log.csv") == CommandResult { stdout }
   })
 }
+
+test "a second log is refused" with scenarios {
+  with_two_points(() => {
+    write_file("trip1.csv", "date,point,walked\n2027-08-01,Tongue,yes\n")
+    write_file("trip2.csv", "date,point,walked\n2027-08-03,Tongue,yes\n")
+    expect run_with("--log trip2.csv --log trip1.csv")
+        is CommandResult { exit_code: 2, stdout: "", stderr, .. }
+      and stderr.contains("--log was given twice")
+  })
+}
