@@ -1348,3 +1348,36 @@ test "a second log is refused" with scenarios {
       and stderr.contains("--log was given twice")
   })
 }
+
+test "of the options in --help that take a value, only --booked may be repeated" with scenarios {
+  with_tool(() => {
+    write_file("log.csv", "date,point,walked\n")
+    lines = run_command("--help").stdout.lines().filter(line => line.starts_with("  --"))
+    expect lines.size >= 12
+    for line in lines {
+      (option, kind) = line.trim().cut_text("  ").0.cut(' ')
+      given = match kind else "" {
+        "" => Text(option)
+        "FILE" => "{option} log.csv"
+        "DATE" => "{option} 2027-08-01"
+        else => "{option} 2"
+      }
+
+      files = if option == "--visits" {
+        "p.csv l.csv w.csv"
+      } else {
+        "p.csv l.csv w.csv --visits 2"
+      }
+
+      once = run_command("{files} {given}")
+      twice = run_command("{given} {files} {given.replace(" ", "=")}")
+      expect once.exit_code == 0
+      if kind is none or option == "--booked" {
+        expect twice == once
+      } else {
+        expect twice is CommandResult { exit_code: 2, stdout: "", stderr, .. }
+          and stderr.contains("{option} was given twice")
+      }
+    }
+  })
+}
