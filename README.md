@@ -101,6 +101,8 @@ A day that's left out, or lacks a value, stops the run: `the weather is missing 
 | `--melt-factor N` | Scales all melting (1). Adjust it until `cover_cm` follows your stakes |
 | `--csv` | Print a row for each point and day in place of the report, with the depth that covers the old ice, and the walking order. With a log, the last column is `walked` |
 
+Only `--booked` may be given more than one value. Any other option that takes a value is refused if it's repeated, so keep all the trips in one log.
+
 It exits with 1 if it refuses the data or a booking, 2 for a wrong option or a file that it can't read, and 3 if output was lost.
 
 ## The model

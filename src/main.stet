@@ -350,7 +350,7 @@ fn run(options: Options) {
 }
 
 fn main() -> u8 {
-  options = cli.read<Options>("icepatch") catch e { return cli.report(e) }
+  options = cli.read<Options>("icepatch", reject_repeats: true) catch e { return cli.report(e) }
   run(options) catch failure {
     return io.report(failure.cause.exit_code, "icepatch: {system.unquoted_line(failure.message)}")
   }
