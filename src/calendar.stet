@@ -111,6 +111,8 @@ pub fn draw(
   weather: Weather,
   has_log: Bool = false,
 ) -> Text {
+  claim terminates
+
   var months = months_of(weather)
   months.retain(month => month.days.any(day => is_worth_showing(day, visits, forecasts)))
   if months.is_empty() { return "CALENDAR\nNo old ice comes to the surface.\n" }

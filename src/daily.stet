@@ -31,6 +31,8 @@ fn walk_orders(visits: [Visit]) -> Map<(Int, Int), Int> {
 }
 
 pub fn sheet(visits: [Visit], forecasts: [Forecast], weather: Weather, has_log: Bool) -> Text {
+  claim terminates
+
   walk_order = walk_orders(visits)
   var writer = csv.Writer.for_people(',', line_ending: :lf)
   columns = if has_log { header.size } else { header.size - 1 }

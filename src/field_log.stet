@@ -57,6 +57,8 @@ fn parse_entry(row: Row) -> Entry {
 
 // Reads rows in any order.
 pub fn parse(text: Str, points: [Point], season: Weather) -> FieldLog {
+  claim terminates
+
   var positions = Map<Text, Size>()
   for at, point in points { positions[point.name] = at }
 

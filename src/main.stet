@@ -206,6 +206,8 @@ fn outlook_of(options: Options, points: [Point], log: FieldLog, season: Weather)
     point.column.is_no_younger_than(season.first_date().day_number())
   }
 
+  claim terminates
+
   claim if succeeds {
     result.forecasts.size == points.size and every at, predicted in result.forecasts {
       predicted.name == points[at].name

@@ -15,6 +15,8 @@ pub data Point { name: Text, terrain: Terrain, column: Column }
 
 // Keeps the file's order.
 pub fn parse_terrain(text: Str) -> Map<Text, Terrain> {
+  claim terminates
+
   var terrain = Map<Text, Terrain>()
   for row in sheet.rows(text, ["point", "slope_deg", "shade", "drift"], ["aspect_deg"]) {
     name = row.text("point")
@@ -36,6 +38,8 @@ data ListedLayer { line: Int, layer: Layer }
 
 // Reads each point's layers from the surface down, as they lay on the morning of `start`.
 pub fn parse_layers(text: Str, terrain: Map<Text, Terrain>, start: Date) -> List<Point> {
+  claim terminates
+
   claim if succeeds {
     every point in result { point.column.is_no_younger_than(start.day_number()) }
   }

@@ -6,12 +6,16 @@ import ./survey { Limits, Visit }
 import ./weather { Weather }
 
 pub fn heading(forecasts: [Forecast], weather: Weather, min_age: Int) -> Text {
+  claim terminates
+
   points = forecasts.size.with_noun("point", "points")
   "{points}, from {weather.first_date()} to {weather.last_date()}."
     + " Old ice is at least {min_age.with_noun("year", "years")} old.\n"
 }
 
 pub fn trips(log: FieldLog, forecasts: [Forecast], weather: Weather, limits: Limits) -> Text {
+  claim terminates
+
   summary =
     "FIELD LOG\n{limits.visits_made} of {limits.visits.with_noun("visit", "visits")} made.\n"
   var rows: List<List<Text>> = [["Date", "Point", "Walked", "Predicted cm", "Measured cm"]]
@@ -42,6 +46,8 @@ pub fn plan(
   limits: Limits,
   has_log: Bool = false,
 ) -> Text {
+  claim terminates
+
   if visits.is_empty() {
     return "SURVEY PLAN\nNo visit is proposed: {why_no_visit(limits)}.\n"
   }
@@ -98,6 +104,8 @@ fn percent(part: F64, whole: F64) -> Text {
 }
 
 pub fn exposures(forecasts: [Forecast]) -> Text {
+  claim terminates
+
   var rows: List<List<Text>> = [["Point", "Exposed", "Ice from"]]
   for forecast in forecasts {
     if forecast.exposures.is_empty() {

@@ -212,6 +212,8 @@ fn span_of(dates: Set<Date>, start: Date?, end: Date?) -> (Date, Date)? {
 
 // Reads rows in any order. The span defaults to the file's earliest and latest dates.
 pub fn parse(text: Str, start: Date? = none, end: Date? = none) -> Weather {
+  claim terminates
+
   proved require is_in_order(start, end)
   claim if succeeds {
     read_listing(text) returns listing
