@@ -14,6 +14,7 @@ None.
 8. Nothing that we've picked up is counted again.
 9. No plan leaves out a booked day that's still ahead, or calls another day booked.
 10. Booking a day changes only the plan, never the predicted snow and ice.
+11. Every run on allowed input finishes.
 
 ## Other rules
 - A visit is one day on the patch, on which the team walks several points.
@@ -22,6 +23,7 @@ None.
 - Bare ground may be recommended where old ice has melted away, since its objects are left lying there. A point's layers reach the ground.
 - The rates of melting, packing, refreezing and decay are the typical values in README.md, and aren't fitted to a real patch.
 - Anything above nothing is worth a visit, even one that saves "<0.1%".
+- Finds that decayed long ago may be proposed on any day when they lie bare, and not on their best.
 - Only snow rules a day out, and a storm doesn't. A day of 2 °C with 90 mm of rain can be proposed, and its weather is printed beside it.
 - `--csv` is for a map or a script, so it has commas, decimal points and no byte-order mark.
 - A point is only recommended if it's bare all day. Snow is taken to fall before the morning, so even a dusting that melts by evening rules that day out.

@@ -116,7 +116,9 @@ The rates are typical values, and haven't been checked against a real patch. Eac
 Finds emerge in proportion to the old ice that melts, times the square root of its age, and then decay. A point's first old ice also carries as many as 10 cm of it holds. A logged walk picks up all that lies at its point if the corrected evening is old ice or ground, and otherwise nothing. So log a depth of 0 where you found a point bare. The plan takes the visits that save most, and then moves each while that helps. A booked day only changes its points, which are tried both before and after the other visits are placed. It's a good plan, but not always the best possible.
 
 ## What's proved, and what's tested
-All of this is proved for every run that finishes. Most of the proofs begin once the input has been read, and end before the answer is printed: see "Only tested" below.
+Most of the proofs begin once the input has been read, and end before the answer is printed: see "Only tested" below.
+
+**Every run ends.** Making sense of the files' text, predicting, planning and writing the answer's text can't go on for ever. That they're prompt, and don't crash or run out of memory, is only tested. The rest of the proofs are about the runs that give an answer or a refusal.
 
 **The layers**
 - They stay in age order, and none that was measured is later than the first day. Turning a written year into a day, and counting a layer's age in years, are only tested.

@@ -28,7 +28,7 @@ pub spec fn Limits.has_room_for_bookings(self) -> Bool {
     and every day in @booked_days { day >= @first_day }
 }
 
-// A move has to gain more than rounding could, or two equal days might swap for ever.
+// A move has to gain more than rounding usually could, so that two equal days don't swap.
 const worth_moving = 1.0001
 
 pub data Stop { point: Size, finds: F64 }
@@ -252,6 +252,32 @@ fn Ledger.mark(edit self, visit: Visit, is_walked: Bool, forecasts: [Forecast]) 
   }
 }
 
+// What all the planned walks save between them.
+fn Ledger.saved_finds(self, forecasts: [Forecast]) -> F64 {
+  var saved = 0.0
+  for point, is_walked in @walked {
+    if not is_walked.has(true) { continue }
+    for day, finds in lying_finds(forecasts[point], is_walked, @survival) {
+      if is_walked[day] { saved += finds }
+    }
+  }
+
+  saved
+}
+
+// The most that a plan has saved so far. A search that only goes on while it beats this has to end,
+// however its amounts are rounded.
+type Record { bits: u64 = 0 }  // Floats from 0 up are in the same order as their bits.
+
+spec fn Record.room(self) -> Int { Int(u64.max_value()) - Int(@bits) }
+
+// Returns whether that's a new record.
+fn Record.raise(edit self, saved: F64) -> Bool {
+  if saved.bits() <= @bits { return false }
+  @bits = saved.bits()
+  true
+}
+
 fn best_visit_on(day: Size, gains: [List<F64>], forecasts: [Forecast], limits: Limits) -> Visit {
   proved require day >= limits.first_day
   claim result.day == day and is_allowed(result, forecasts, limits)
@@ -342,8 +368,9 @@ fn improve(edit visits: List<Visit>, edit ledger: Ledger, forecasts: [Forecast],
       and ledger.offers_nothing_to(visits, forecasts, limits)
   }
 
-  var has_moved = true
+  var has_moved = true, record = Record {}
   while has_moved {
+    decreases (record.room(), if has_moved { 1 } else { 0 })
     invariant keeps_booked_days(old visits, visits, limits)
     invariant if walks_nothing(visits) {
       walks_nothing(old visits)
@@ -388,6 +415,9 @@ fn improve(edit visits: List<Visit>, edit ledger: Ledger, forecasts: [Forecast],
         proof visits_decide_the_walks(walks, ledger.walked, forecasts, visits)
       }
     }
+
+    // Once finds have decayed to the smallest floats, rounding can make any move look like a gain.
+    if has_moved and not record.raise(ledger.saved_finds(forecasts)) { break }
   }
 }
 
