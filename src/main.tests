@@ -1381,3 +1381,108 @@ test "of the options in --help that take a value, only --booked may be repeated"
     }
   })
 }
+
+fn expect_on_thin_ice(options: Str, stdout: Str) {
+  expect_output(
+    "--visits 5 --points-per-visit 1 {options}",
+    points: "A,10,180,0.5,2\nB,0,180,0.5,0.5\n",
+    layers: "A,ice,400,5,\nB,firn,2024,3,\nB,ice,400,5,\n",
+    weather: """
+      2027-08-01,3,0,4
+      2027-08-02,5,0,4
+      2027-08-03,-1,5,8
+      2027-08-04,-3,0,12
+      2027-08-05,3,5,0
+      2027-08-06,9,0,4
+      2027-08-07,5,5,4
+
+      """,
+    log: "",
+    stdout: stdout,
+  )
+}
+
+test "a spare visit goes to finds that lie bare on a free day" with scenarios {
+  stdout = """
+    2 points, from 2027-08-01 to 2027-08-07. Old ice is at least 10 years old.
+
+    SURVEY PLAN
+    4 of 5 visits, saving about 96.7% of the finds that emerge.
+
+    Visit 1: Sun 2027-08-01 (3 °C, 0 mm, 4 h of sun)
+    Order  Point  Surface  Oldest ice so far  Finds
+        1  A      old ice  AD 400             43.3%
+
+    Visit 2: Mon 2027-08-02 (5 °C, 0 mm, 4 h of sun)
+    Order  Point  Surface  Oldest ice so far  Finds
+        1  B      old ice  AD 400             43.6%
+
+    Visit 3: Fri 2027-08-06 (9 °C, 0 mm, 4 h of sun)
+    Order  Point  Surface  Oldest ice so far  Finds
+        1  A      ground   AD 400              5.5%
+
+    Visit 4: Sat 2027-08-07 (5 °C, 5 mm, 4 h of sun)
+    Order  Point  Surface  Oldest ice so far  Finds
+        1  B      ground   AD 400              4.3%
+
+    WHEN OLDER ICE IS EXPOSED
+    Point  Exposed     Ice from
+    A      2027-08-01  AD 400
+    B      2027-08-01  AD 400
+
+    CALENDAR
+    W walk it   # old ice all day   + old ice for part of the day
+    . snow      : firn              - young ice   _ ground
+
+       August 2027
+       1   5
+    A  W#...W_
+    B  +W..+_W
+
+    """
+  expect_on_thin_ice("", stdout)
+}
+
+test "a spare visit is used beside a booked day too" with scenarios {
+  stdout = """
+    2 points, from 2027-08-01 to 2027-08-07. Old ice is at least 10 years old.
+
+    SURVEY PLAN
+    5 of 5 visits, saving about 96.7% of the finds that emerge.
+
+    Visit 1: Sun 2027-08-01 (3 °C, 0 mm, 4 h of sun)
+    Order  Point  Surface  Oldest ice so far  Finds
+        1  A      old ice  AD 400             43.3%
+
+    Visit 2: Mon 2027-08-02 (5 °C, 0 mm, 4 h of sun)
+    Order  Point  Surface  Oldest ice so far  Finds
+        1  B      old ice  AD 400             43.6%
+
+    Visit 3: Tue 2027-08-03 (-1 °C, 5 mm, 8 h of sun), booked
+    Nothing to walk.
+
+    Visit 4: Fri 2027-08-06 (9 °C, 0 mm, 4 h of sun)
+    Order  Point  Surface  Oldest ice so far  Finds
+        1  A      ground   AD 400              5.5%
+
+    Visit 5: Sat 2027-08-07 (5 °C, 5 mm, 4 h of sun)
+    Order  Point  Surface  Oldest ice so far  Finds
+        1  B      ground   AD 400              4.3%
+
+    WHEN OLDER ICE IS EXPOSED
+    Point  Exposed     Ice from
+    A      2027-08-01  AD 400
+    B      2027-08-01  AD 400
+
+    CALENDAR
+    W walk it   # old ice all day   + old ice for part of the day
+    . snow      : firn              - young ice   _ ground
+
+       August 2027
+       1   5
+    A  W#...W_
+    B  +W..+_W
+
+    """
+  expect_on_thin_ice("--booked 2027-08-03", stdout)
+}
