@@ -12,7 +12,10 @@ import ./forecast { Forecast, counts_as_old_ice, is_history_of, is_unthawed }
 import ./patch { Point }
 import ./report
 import ./sheet { BadInput }
-import ./survey { Limits, Visit, counts_only_new_finds, is_worth_walking, walks_nothing }
+import ./survey {
+  Limits, Visit, counts_only_new_finds, has_visit_on, is_worth_walking, leaves_nothing_for,
+  walks_nothing,
+}
 import ./weather { Weather, is_in_order }
 
 type Years = Int where it >= 1, "has to be at least 1"
@@ -295,6 +298,16 @@ fn outlook_of(options: Options, points: [Point], log: FieldLog, season: Weather)
           not options.booked.has(day.date)
             and options.visits <= log.visit_days.size + options.bookings_ahead(log, season)
         }
+      }
+    }
+  }
+
+  // No visit is left unused while finds lie bare on a free day that's open to survey.
+  claim if succeeds and log.visit_days.size + result.visits.size < options.visits {
+    every at, day in season.days {
+      if options.is_open(day.date) and at >= log.first_open_day {
+        has_visit_on(result.visits, at)
+          or leaves_nothing_for(result.visits, result.forecasts, result.limits.daily_survival(), at)
       }
     }
   }

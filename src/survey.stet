@@ -114,14 +114,55 @@ pub spec fn counts_only_new_finds(visit: Visit, forecasts: [Forecast]) -> Bool {
 }
 
 // The share of finds that lasts from one day to the next.
-type Survival = F64 where 0.0 < it <= 1.0
+pub type Survival = F64 where 0.0 < it <= 1.0
 
-fn Limits.daily_survival(self) -> Survival { F64(0.5).pow(1.0 / @half_life_days) }
+pub fn Limits.daily_survival(self) -> Survival { F64(0.5).pow(1.0 / @half_life_days) }
 
 pub spec fn is_planned(visits: [Visit], point: Int, day: Int) -> Bool {
   any visit in visits {
     visit.day == day and any stop in visit.stops { stop.point == point }
   }
+}
+
+// What's lying at a point on that day, after the earlier walks in the log and in the plan.
+pub spec fn finds_left(
+  visits: [Visit],
+  forecasts: [Forecast],
+  survival: Survival,
+  point: Int,
+  day: Int,
+) -> F64 {
+  forecast = forecasts.get(point) else return 0.0
+  lying_on(forecast, walks_at(visits, point, forecast.days.size), survival, day)
+}
+
+// Whether another visit on that day would find nothing at any point that's free of snow.
+pub spec fn leaves_nothing_for(
+  visits: [Visit],
+  forecasts: [Forecast],
+  survival: Survival,
+  day: Int,
+) -> Bool {
+  every point in 0..forecasts.size {
+    if is_snow_free(forecasts, point, day) {
+      finds_left(visits, forecasts, survival, point, day) == 0.0
+    }
+  }
+}
+
+// Whether a visit is only left unused if no free day that's open to survey has anything for it.
+pub spec fn uses_the_allowance(
+  visits: [Visit],
+  forecasts: [Forecast],
+  limits: Limits,
+  survival: Survival,
+) -> Bool {
+  visits.size >= limits.visits_left()
+    or limits.points_per_visit == 0
+    or forecasts.is_empty()
+    or every day in limits.first_day..forecasts[0].days.size {
+      has_visit_on(visits, day) or leaves_nothing_for(visits, forecasts, survival, day)
+    }
 }
 
 pub spec fn shows_walks(walked: [List<Bool>], forecasts: [Forecast], visits: [Visit]) -> Bool {
@@ -534,6 +575,7 @@ pub fn plan(forecasts: [Forecast], limits: Limits) -> List<Visit> {
 
   // The team is sent out if there's anything to pick up.
   claim if walks_nothing(result) { has_nothing_in_reach(forecasts, limits) }
+  claim uses_the_allowance(result, forecasts, limits, limits.daily_survival())
 
   planned = search(forecasts, limits, :booked_first)
   if limits.booked_days.is_empty() { return planned }

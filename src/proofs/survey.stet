@@ -17,6 +17,11 @@ spec fn lying_on(forecast: Forecast, is_walked: [Bool], survival: Survival, day:
   left * survival + forecast.days[day].finds
 }
 
+// Whether the plan walks that point, by day.
+spec fn walks_at(visits: [Visit], point: Int, day_count: Int) -> [Bool] {
+  range_list(0, day_count).map(day => is_planned(visits, point, day))
+}
+
 // What's still lying there from the day before.
 spec fn left_for(forecast: Forecast, is_walked: [Bool], survival: Survival, day: Int) -> F64 {
   if is_walked.get(day - 1) == true or was_picked_up(forecast, day - 1) {
