@@ -15,6 +15,7 @@ None.
 9. No plan leaves out a booked day that's still ahead, or calls another day booked.
 10. Booking a day changes only the plan, never the predicted snow and ice.
 11. Every run on allowed input finishes.
+12. No visit is left unused while a free day that's open to survey would add to what the plan saves.
 
 ## Other rules
 - A visit is one day on the patch, on which the team walks several points.
@@ -24,6 +25,7 @@ None.
 - The rates of melting, packing, refreezing and decay are the typical values in README.md, and aren't fitted to a real patch.
 - Anything above nothing is worth a visit, even one that saves "<0.1%".
 - Finds that decayed long ago may be proposed on any day when they lie bare, and not on their best.
+- A free day adds to the plan if finds are still lying at one of its bare points, with the other visits as they are.
 - Only snow rules a day out, and a storm doesn't. A day of 2 °C with 90 mm of rain can be proposed, and its weather is printed beside it.
 - `--csv` is for a map or a script, so it has commas, decimal points and no byte-order mark.
 - A point is only recommended if it's bare all day. Snow is taken to fall before the morning, so even a dusting that melts by evening rules that day out.

@@ -113,7 +113,7 @@ The rates are typical values, and haven't been checked against a real patch. Eac
 4. **A tenth of the meltwater refreezes** in the snow just above the ice, as far as there's room.
 5. **A logged depth corrects the cover,** even in a frost, and later days go on from there. An excess comes off the top, and any old ice that this uncovers is exposed that day. A shortfall goes on top as snow of 400 kg/m³. No melting, exposure or finds are undone, so ice that was melted too early isn't put back.
 
-Finds emerge in proportion to the old ice that melts, times the square root of its age, and then decay. A point's first old ice also carries as many as 10 cm of it holds. A logged walk picks up all that lies at its point if the corrected evening is old ice or ground, and otherwise nothing. So log a depth of 0 where you found a point bare. The plan takes the visits that save most, and then moves each while that helps. A booked day only changes its points, which are tried both before and after the other visits are placed. It's a good plan, but not always the best possible.
+Finds emerge in proportion to the old ice that melts, times the square root of its age, and then decay. A point's first old ice also carries as many as 10 cm of it holds. A logged walk picks up all that lies at its point if the corrected evening is old ice or ground, and otherwise nothing. So log a depth of 0 where you found a point bare. The plan takes the visits that save most, and then moves each while that helps. If that leaves finds for a spare visit, it adds one and goes on. A booked day only changes its points, which are tried both before and after the other visits are placed. It's a good plan, but not always the best possible.
 
 ## What's proved, and what's tested
 Most of the proofs begin once the input has been read, and end before the answer is printed: see "Only tested" below.
@@ -145,8 +145,8 @@ Most of the proofs begin once the input has been read, and end before the answer
 - No day has two visits, no visit has a point twice, and no visit is empty unless it's booked.
 - A point is only walked when no snow settles on it that day, and its top layer is old ice, or it's bare ground, both morning and evening.
 - Snow from an earlier day, whether it fell or a correction added it, keeps a point out of the plan while the frost lasts, unless a correction takes something off. That's proved for frosts of up to four years.
-- The plan has at least one walk if finds emerge at a bare point on a day that the team can go: a booked day that's still ahead, or any day open to survey if there's a visit to spare. That it also goes back for finds from earlier days is only tested.
-- It isn't proved to use the rest of the allowance, and doesn't always. With `--points-per-visit`, it can leave a visit unused that would have saved something (see REVIEWS.md).
+- The plan has at least one walk if finds emerge at a bare point on a day that the team can go: a booked day that's still ahead, or any day open to survey if there's a visit to spare.
+- The plan uses the rest of the allowance. A visit is only left unused if, on every free day that's open to survey, the earlier walks have left nothing at any bare point. That includes finds from earlier days.
 
 **Booked days**
 - Every booked day that's still ahead has a visit, and no other visit counts as booked.

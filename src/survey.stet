@@ -259,12 +259,13 @@ type Ledger {
   has_bare_point: List<Bool>,  // By day. It saves searching the winters.
 }
 
-fn Ledger.new(forecasts: [Forecast], survival: Survival) -> Ledger {
+fn Ledger.new(visits: [Visit], forecasts: [Forecast], survival: Survival) -> Ledger {
   proved require cover_the_same_days(forecasts)
-  claim shows_walks(result.walked, forecasts, []) and result.has_true_gains(forecasts)
+  claim shows_walks(result.walked, forecasts, visits) and result.has_true_gains(forecasts)
+  claim identical(result.survival, survival)
   claim every point, forecast in forecasts {
     every day in 0..forecast.days.size {
-      if is_worth_walking(forecasts, point, day) {
+      if walks_nothing(visits) and is_worth_walking(forecasts, point, day) {
         day < result.has_bare_point.size
           and result.has_bare_point[day]
           and result.gains[point][day] > 0.0
@@ -272,7 +273,7 @@ fn Ledger.new(forecasts: [Forecast], survival: Survival) -> Ledger {
     }
   }
 
-  walked = walked_days(forecasts, [])
+  walked = walked_days(forecasts, visits)
   gains =
     List.filled_by(forecasts.size, point => gains_at(forecasts[point], walked[point], survival))
   day_count = forecasts.first()?.days.size else 0
@@ -401,7 +402,7 @@ fn improve(edit visits: List<Visit>, edit ledger: Ledger, forecasts: [Forecast],
   claim every visit in visits { is_allowed(visit, forecasts, limits) }
   claim are_on_separate_days(visits)
   claim visits.size == old visits.size
-  claim ledger.tracks(visits, forecasts)
+  claim ledger.tracks(visits, forecasts) and identical(ledger.survival, old ledger.survival)
   claim keeps_booked_days(old visits, visits, limits)
   claim if walks_nothing(visits) {
     walks_nothing(old visits)
@@ -473,7 +474,11 @@ fn ranked(visit: Visit, lying: [List<F64>]) -> Visit {
   }
 
   claim every stop in result.stops { 0.0 < stop.finds <= lying[stop.point][visit.day] }
-  claim if any stop in visit.stops { lying[stop.point][visit.day] > 0.0 } { result.stops.size > 0 }
+  claim every given in visit.stops {
+    if lying[given.point][visit.day] > 0.0 {
+      any stop in result.stops { stop.point == given.point }
+    }
+  }
 
   var stops = List<Stop>()
   for stop in visit.stops {
@@ -507,22 +512,56 @@ fn itinerary(visits: [Visit], limits: Limits) -> List<Visit> {
     .sorted_by(visit => visit.day)
 }
 
+// What's lying at each point on each day, after the earlier of those visits.
+fn lying_around(visits: [Visit], forecasts: [Forecast], survival: Survival) -> List<List<F64>> {
+  claim shows_finds_left(result, visits, forecasts, survival)
+
+  walked = walked_days(forecasts, visits)
+  prove every point, row in walked { row == walks_at(visits, point, forecasts[point].days.size) }
+  List.filled_by(forecasts.size, point => lying_finds(forecasts[point], walked[point], survival))
+}
+
+// The visits as they're proposed: in order, with what each walk saves, and with none that's idle.
+fn scored(
+  visits: [Visit],
+  forecasts: [Forecast],
+  limits: Limits,
+  survival: Survival,
+) -> List<Visit> {
+  proved require keeps_limits(visits, forecasts, limits)
+  claim is_proposal(result, forecasts, limits, survival)
+  claim keeps_what_saves(visits, result, forecasts, survival)
+
+  lying = lying_around(visits, forecasts, survival)
+  ranks = visits.map(visit => ranked(visit, lying))
+  prove every visit in ranks { is_allowed(visit, forecasts, limits) }
+  prove every visit in ranks { counts_only_new_finds(visit, forecasts) }
+  prove every day in limits.booked_days { has_visit_on(ranks, day) }
+  prove keeps_what_saves(visits, ranks, forecasts, survival)
+  proposal = itinerary(ranks, limits)
+  prove every point in 0..forecasts.size {
+    every day in 0..forecasts[point].days.size {
+      is_planned(proposal, point, day) == is_planned(ranks, point, day)
+    }
+  }
+
+  prove keeps_what_saves(visits, proposal, forecasts, survival)
+  proof idle_walks_change_nothing(visits, proposal, forecasts, survival)
+  prove keeps_limits(proposal, forecasts, limits)
+  proposal
+}
+
 // Whether the booked days get their points before the other visits are placed, or afterwards and
 // from the latest back.
 type Order = booked_first | booked_last
 
-fn search(forecasts: [Forecast], limits: Limits, order: Order) -> List<Visit> {
+fn search(forecasts: [Forecast], limits: Limits, survival: Survival, order: Order) -> List<Visit> {
   proved require cover_the_same_days(forecasts), limits.has_room_for_bookings()
-  claim result.size <= limits.visits_left()
-  claim every visit in result { is_allowed(visit, forecasts, limits) }
-  claim every visit in result { counts_only_new_finds(visit, forecasts) }
-  claim every at in 1..result.size { result[at - 1].day < result[at].day }
-  claim every visit in result { visit.stops.size > 0 or limits.is_booked(visit.day) }
-  claim every day in limits.booked_days { has_visit_on(result, day) }
+  claim is_proposal(result, forecasts, limits, survival)
   claim if walks_nothing(result) { has_nothing_in_reach(forecasts, limits) }
 
   var visits = limits.booked_days.map(day => Visit { day, stops: [] })
-  var ledger = Ledger(forecasts, limits.daily_survival())
+  var ledger = Ledger(visits, forecasts, survival)
   spec untouched = ledger
   match order {
     :booked_first => improve(edit visits, edit ledger, forecasts, limits)
@@ -530,7 +569,7 @@ fn search(forecasts: [Forecast], limits: Limits, order: Order) -> List<Visit> {
   }
 
   while visits.size < limits.visits_left() {
-    invariant ledger.tracks(visits, forecasts)
+    invariant ledger.tracks(visits, forecasts) and identical(ledger.survival, survival)
     invariant every day in limits.booked_days { has_visit_on(visits, day) }
     invariant if walks_nothing(visits) {
       identical(ledger, untouched)
@@ -546,17 +585,81 @@ fn search(forecasts: [Forecast], limits: Limits, order: Order) -> List<Visit> {
   }
 
   improve(edit visits, edit ledger, forecasts, limits)
-  lying = List.filled_by(
-    forecasts.size,
-    point => lying_finds(forecasts[point], ledger.walked[point], ledger.survival),
-  )
-  scored = visits.map(visit => ranked(visit, lying))
-  prove every visit in scored { is_allowed(visit, forecasts, limits) }
-  prove every visit in scored { counts_only_new_finds(visit, forecasts) }
-  prove every day in limits.booked_days { has_visit_on(scored, day) }
-  prove if walks_nothing(scored) { walks_nothing(visits) }
   prove if walks_nothing(visits) { has_nothing_in_reach(forecasts, limits) }
-  itinerary(scored, limits)
+  proof saving_is_having_a_walk(ledger.walked, visits, forecasts, survival)
+  scored(visits, forecasts, limits, survival)
+}
+
+// Adds a visit on each free day that has finds lying bare, while the allowance lasts. A walk only
+// changes what's lying on later days, so one pass in date order misses none.
+fn with_spare_visits(
+  planned: [Visit],
+  forecasts: [Forecast],
+  limits: Limits,
+  survival: Survival,
+) -> List<Visit> {
+  proved require cover_the_same_days(forecasts), is_proposal(planned, forecasts, limits, survival)
+  claim is_proposal(result, forecasts, limits, survival)
+  claim uses_the_allowance(result, forecasts, limits, survival)
+  claim if walks_nothing(result) { walks_nothing(planned) }
+
+  var visits = copy planned, lying = lying_around(planned, forecasts, survival)
+  day_count = forecasts.first()?.days.size else 0
+  for day in limits.first_day..day_count {
+    invariant is_proposal(visits, forecasts, limits, survival)
+    invariant shows_finds_left(lying, visits, forecasts, survival)
+    invariant if walks_nothing(visits) { walks_nothing(planned) }
+    invariant limits.points_per_visit == 0 or every past in limits.first_day..day {
+      has_visit_on(visits, past) or leaves_nothing_for(visits, forecasts, survival, past)
+    }
+
+    if visits.size >= limits.visits_left() { break }
+    if visits.any(visit => visit.day == day) { continue }
+    extra = best_visit_on(day, lying, forecasts, limits)
+    if extra.stops.is_empty() { continue }
+    spec before = visits
+    spec visit = extra
+    visits.push(extra)
+    spec added = visits
+    prove keeps_limits(visits, forecasts, limits)
+    visits = scored(visits, forecasts, limits, survival)
+    proof an_added_visit_leaves_the_past(before, visit, added, visits, forecasts, limits, survival)
+    lying = lying_around(visits, forecasts, survival)
+  }
+
+  visits
+}
+
+// Moving a visit can leave finds for a day that had none. So this adds visits and moves them in
+// turn, and always ends by adding.
+fn completed(
+  planned: [Visit],
+  forecasts: [Forecast],
+  limits: Limits,
+  survival: Survival,
+) -> List<Visit> {
+  proved require cover_the_same_days(forecasts), is_proposal(planned, forecasts, limits, survival)
+  claim is_proposal(result, forecasts, limits, survival)
+  claim uses_the_allowance(result, forecasts, limits, survival)
+  claim if walks_nothing(result) { walks_nothing(planned) }
+
+  if planned.size >= limits.visits_left() { return planned }
+
+  var visits = copy planned, record = Record { bits: saved_finds(planned).bits() }
+  loop {
+    decreases record.room()
+    invariant is_proposal(visits, forecasts, limits, survival)
+    invariant if walks_nothing(visits) { walks_nothing(planned) }
+
+    visits = with_spare_visits(visits, forecasts, limits, survival)
+    if not record.raise(saved_finds(visits)) { return visits }
+    var ledger = Ledger(visits, forecasts, survival)
+    proof saving_is_having_a_walk(ledger.walked, visits, forecasts, survival)
+    improve(edit visits, edit ledger, forecasts, limits)
+    proof saving_is_having_a_walk(ledger.walked, visits, forecasts, survival)
+    prove keeps_limits(visits, forecasts, limits)
+    visits = scored(visits, forecasts, limits, survival)
+  }
 }
 
 pub fn saved_finds(visits: [Visit]) -> F64 { visits.sum(visit => visit.finds()) }
@@ -577,10 +680,13 @@ pub fn plan(forecasts: [Forecast], limits: Limits) -> List<Visit> {
   claim if walks_nothing(result) { has_nothing_in_reach(forecasts, limits) }
   claim uses_the_allowance(result, forecasts, limits, limits.daily_survival())
 
-  planned = search(forecasts, limits, :booked_first)
-  if limits.booked_days.is_empty() { return planned }
+  survival = limits.daily_survival()
+  var planned = search(forecasts, limits, survival, :booked_first)
+  if not limits.booked_days.is_empty() {
+    // A booked day can't move, so it may hold on to points that another day should have had.
+    other = search(forecasts, limits, survival, :booked_last)
+    if saved_finds(other) > saved_finds(planned) * worth_moving { planned = other }
+  }
 
-  // A booked day can't move, so it may hold on to points that another day should have had.
-  other = search(forecasts, limits, :booked_last)
-  if saved_finds(other) > saved_finds(planned) * worth_moving { other } else { planned }
+  completed(planned, forecasts, limits, survival)
 }

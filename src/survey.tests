@@ -280,3 +280,18 @@ test "the earlier of two booked days leaves a point that the later can reach" {
 
   expect outline(forecasts, limits) == ["0 B", "1 A"]
 }
+
+test "with a limit on points, no unused visit would add anything" (
+  skies: [Sky; 8],
+  days: [SampleDay; 2],
+  points_per_visit: Few,
+) {
+  forecasts = three_points(skies)
+  limits = Limits { ..booking(days.filter(day => day < 8), 0, points_per_visit), visits: 8 }
+  planned = plan(forecasts, limits)
+  saved = modelled_savings(planned, forecasts, 2.0)
+  for day in 0..skies.size {
+    if planned.any(visit => visit.day == day) { continue }
+    expect modelled_savings(planned + [walk_on(day, forecasts)], forecasts, 2.0) <= saved
+  }
+}

@@ -148,3 +148,163 @@ proof fn visits_decide_the_walks(
   require shows_walks(one, forecasts, visits), shows_walks(other, forecasts, visits)
   claim one == other
 }
+
+spec fn keeps_limits(visits: [Visit], forecasts: [Forecast], limits: Limits) -> Bool {
+  visits.size <= limits.visits_left()
+    and are_on_separate_days(visits)
+    and (every visit in visits { is_allowed(visit, forecasts, limits) })
+    and every day in limits.booked_days { has_visit_on(visits, day) }
+}
+
+// Whether the visits are fit to be printed: in date order, and with no walk that saves nothing.
+spec fn is_proposal(
+  visits: [Visit],
+  forecasts: [Forecast],
+  limits: Limits,
+  survival: Survival,
+) -> Bool {
+  keeps_limits(visits, forecasts, limits)
+    and (every at in 1..visits.size { visits[at - 1].day < visits[at].day })
+    and every visit in visits {
+      (visit.stops.size > 0 or limits.is_booked(visit.day))
+        and counts_only_new_finds(visit, forecasts)
+        and every stop in visit.stops {
+          finds_left(visits, forecasts, survival, stop.point, visit.day) > 0.0
+        }
+    }
+}
+
+spec fn shows_finds_left(
+  lying: [List<F64>],
+  visits: [Visit],
+  forecasts: [Forecast],
+  survival: Survival,
+) -> Bool {
+  lying.size == forecasts.size and every point, row in lying {
+    row.size == forecasts[point].days.size and every day, finds in row {
+      identical(finds, finds_left(visits, forecasts, survival, point, day))
+    }
+  }
+}
+
+// Whether `after` has just those walks of `before` that save something.
+spec fn keeps_what_saves(
+  before: [Visit],
+  after: [Visit],
+  forecasts: [Forecast],
+  survival: Survival,
+) -> Bool {
+  every point, forecast in forecasts {
+    every day in 0..forecast.days.size {
+      is_planned(after, point, day)
+        == (is_planned(before, point, day)
+          and finds_left(before, forecasts, survival, point, day) > 0.0)
+    }
+  }
+}
+
+proof fn saving_is_having_a_walk(
+  walked: [List<Bool>],
+  visits: [Visit],
+  forecasts: [Forecast],
+  survival: Survival,
+) {
+  require shows_walks(walked, forecasts, visits)
+  claim saves_finds(walked, forecasts, survival) == any point, forecast in forecasts {
+    any day in 0..forecast.days.size {
+      is_planned(visits, point, day) and finds_left(visits, forecasts, survival, point, day) > 0.0
+    }
+  }
+
+  prove every point, row in walked { row == walks_at(visits, point, forecasts[point].days.size) }
+}
+
+proof fn idle_walks_take_nothing(
+  forecast: Forecast,
+  before: [Bool],
+  after: [Bool],
+  survival: Survival,
+  day: Int,
+) {
+  require before.size == after.size,
+    every at, is_walked in after {
+      is_walked == (before[at] and lying_on(forecast, before, survival, at) > 0.0)
+    }
+
+  claim lying_on(forecast, after, survival, day) == lying_on(forecast, before, survival, day)
+
+  if day > 0 {
+    idle_walks_take_nothing(forecast, before, after, survival, day - 1)
+  }
+}
+
+proof fn idle_walks_change_nothing(
+  before: [Visit],
+  after: [Visit],
+  forecasts: [Forecast],
+  survival: Survival,
+) {
+  require keeps_what_saves(before, after, forecasts, survival)
+  claim every point, forecast in forecasts {
+    every day in 0..forecast.days.size {
+      finds_left(after, forecasts, survival, point, day)
+        == finds_left(before, forecasts, survival, point, day)
+    }
+  } by {
+    idle_walks_take_nothing(
+      forecast,
+      walks_at(before, point, forecast.days.size),
+      walks_at(after, point, forecast.days.size),
+      survival,
+      day,
+    )
+  }
+}
+
+proof fn an_added_visit_leaves_the_past(
+  before: [Visit],
+  extra: Visit,
+  added: [Visit],
+  after: [Visit],
+  forecasts: [Forecast],
+  limits: Limits,
+  survival: Survival,
+) {
+  require is_proposal(before, forecasts, limits, survival)
+  require is_proposal(after, forecasts, limits, survival)
+  require identical(added, before + [extra]), keeps_what_saves(added, after, forecasts, survival)
+  require is_allowed(extra, forecasts, limits), extra.stops.size > 0
+  require finds_left(before, forecasts, survival, extra.stops[0].point, extra.day) > 0.0
+  claim has_visit_on(after, extra.day) and not walks_nothing(after)
+  claim every past in 0..extra.day {
+    (if has_visit_on(before, past) { has_visit_on(after, past) })
+      and if leaves_nothing_for(before, forecasts, survival, past) {
+        leaves_nothing_for(after, forecasts, survival, past)
+      }
+  }
+
+  prove every point, forecast in forecasts {
+    every day in 0..extra.day + 1 {
+      finds_left(added, forecasts, survival, point, day)
+        == finds_left(before, forecasts, survival, point, day)
+    }
+  } by {
+    only_earlier_walks_matter(
+      forecast,
+      walks_at(added, point, forecast.days.size),
+      walks_at(before, point, forecast.days.size),
+      survival,
+      day,
+    )
+  }
+
+  idle_walks_change_nothing(added, after, forecasts, survival)
+  prove is_planned(added, extra.stops[0].point, extra.day)
+  prove is_planned(after, extra.stops[0].point, extra.day)
+  prove every visit in before {
+    if visit.day < extra.day and visit.stops.size > 0 {
+      is_planned(added, visit.stops[0].point, visit.day)
+        and is_planned(after, visit.stops[0].point, visit.day)
+    }
+  }
+}
