@@ -37,6 +37,7 @@ pub data Visit { day: Size, stops: List<Stop> }
 
 pub fn Visit.finds(self) -> F64 {
   claim if every stop in @stops { stop.finds > 0.0 } { (result > 0.0) == (@stops.size > 0) }
+  claim if @stops.is_empty() { result == 0.0 }
 
   @stops.sum(stop => stop.finds)
 }
@@ -217,12 +218,12 @@ fn lying_finds(forecast: Forecast, is_walked: [Bool], survival: Survival) -> Lis
 }
 
 // What one more walk would add on each day: what's lying there, less what the next walk would have
-// saved of it anyway.
+// saved of it anyway. It adds nothing under a cover.
 fn gains_at(forecast: Forecast, is_walked: [Bool], survival: Survival) -> List<F64> {
   claim are_gains(result, forecast, is_walked, survival)
   claim if every walk in is_walked { not walk } {
     every day, gain in result {
-      if forecast.days[day].finds > 0.0 { gain > 0.0 }
+      if forecast.days[day].is_bare() and forecast.days[day].finds > 0.0 { gain > 0.0 }
     }
   }
 
@@ -239,12 +240,12 @@ fn gains_at(forecast: Forecast, is_walked: [Bool], survival: Survival) -> List<F
 
     invariant if every walk in is_walked { not walk } {
       saved_later == 0.0 and every day in at..gains.size {
-        if forecast.days[day].finds > 0.0 { gains[day] > 0.0 }
+        if forecast.days[day].is_bare() and forecast.days[day].finds > 0.0 { gains[day] > 0.0 }
       }
     }
 
     saved_later = if is_walked[at] { 1.0 } else { saved_later * survival }
-    gains[at] *= 1.0 - saved_later
+    gains[at] = if forecast.days[at].is_bare() { gains[at] * (1.0 - saved_later) } else { 0.0 }
   }
 
   gains
@@ -294,6 +295,24 @@ fn Ledger.mark(edit self, visit: Visit, is_walked: Bool, forecasts: [Forecast]) 
   }
 }
 
+// Undoes the unmarking of a visit, given the gains that its stops had. That's quicker than `mark`.
+fn Ledger.put_back(edit self, visit: Visit, gains: [List<F64>]) {
+  proved require visit.stops.all_distinct(stop => stop.point)
+  claim identical(@survival, old @survival) and @gains.size == old @gains.size
+  claim is_marked(old @walked, @walked, visit.day, visit.stops, true)
+  claim every at, stop in visit.stops { identical(@gains[stop.point], gains[at]) }
+  claim every point, row in @gains {
+    identical(row, (old @gains)[point]) or any stop in visit.stops { stop.point == point }
+  }
+
+  claim if visit.stops.is_empty() { identical(self, old self) }
+
+  for at, stop in visit.stops {
+    @walked[stop.point][visit.day] = true
+    @gains[stop.point] = gains[at]
+  }
+}
+
 // What all the planned walks save between them.
 fn Ledger.saved_finds(self, forecasts: [Forecast]) -> F64 {
   var saved = 0.0
@@ -320,46 +339,92 @@ fn Record.raise(edit self, saved: F64) -> Bool {
   true
 }
 
+// The earlier stop wins a tie.
+fn keep_richest(edit stops: List<Stop>, count: Size) {
+  stops.sort_by(stop => -stop.finds)
+  stops.truncate(count)
+}
+
 fn best_visit_on(day: Size, gains: [List<F64>], forecasts: [Forecast], limits: Limits) -> Visit {
   proved require day >= limits.first_day
   claim result.day == day and is_allowed(result, forecasts, limits)
-  claim every stop in result.stops { stop.finds > 0.0 and gains[stop.point][day] > 0.0 }
+  claim every stop in result.stops {
+    stop.finds > 0.0 and adds_finds(gains, forecasts, stop.point, day)
+  }
+
   claim if limits.points_per_visit > 0
       and any point in 0..forecasts.size { adds_finds(gains, forecasts, point, day) } {
     result.stops.size > 0
   }
 
-  var stops = List<Stop>()
+  var stops = List<Stop>(), least = 0.0
   for point, forecast in forecasts {
+    invariant least >= 0.0 and (least == 0.0 or stops.size > 0)
     invariant every stop in stops {
       stop.point < point and is_snow_free(forecasts, stop.point, day)
     }
 
     invariant stops.all_distinct(stop => stop.point)
-    invariant every stop in stops { stop.finds > 0.0 and gains[stop.point][day] > 0.0 }
+    invariant every stop in stops {
+      stop.finds > 0.0 and adds_finds(gains, forecasts, stop.point, day)
+    }
 
     finds = gains[point][day]
-    if finds > 0.0 and forecast.days[day].is_bare() { stops.push(Stop { point, finds }) }
+    if finds > least and forecast.days[day].is_bare() { stops.push(Stop { point, finds }) }
+
+    // Thinning them out on the way is much quicker than sorting them all.
+    if stops.size > 2 * limits.points_per_visit {
+      keep_richest(edit stops, limits.points_per_visit)
+      least = stops.last()?.finds else 0.0
+    }
   }
 
-  if stops.size > limits.points_per_visit {
-    stops.sort_by(stop => -stop.finds)
-    stops.truncate(limits.points_per_visit)
-  }
-
+  if stops.size > limits.points_per_visit { keep_richest(edit stops, limits.points_per_visit) }
   Visit { day, stops }
 }
 
+// For each open day, an amount that no visit on it can exceed, since a stop adds at most the cutoff
+// and what it has above that. Any cutoff will do, and a day's least stop gives its exact amount.
+fn Ledger.ceilings(self, cutoff: F64, limits: Limits) -> List<F64> {
+  claim result.size == @has_bare_point.size
+
+  var ceilings = List.filled(@has_bare_point.size, cutoff * F64(limits.points_per_visit))
+  for gains in @gains {
+    for day in limits.first_day..ceilings.size { ceilings[day] += max(gains[day] - cutoff, 0.0) }
+  }
+
+  ceilings
+}
+
+// The free day with most to gain at all of its points together.
+fn richest_day(taken: [Visit], ledger: Ledger, limits: Limits) -> Size? {
+  claim if result is some(day) { day >= limits.first_day and not has_visit_on(taken, day) }
+  claim if result is none {
+    every day in limits.first_day..ledger.has_bare_point.size { has_visit_on(taken, day) }
+  }
+
+  totals = ledger.ceilings(0.0, limits)
+  var richest: Size? = none
+  for day in limits.first_day..totals.size {
+    if richest is some(other) and totals[day] <= totals[other] { continue }
+    if not taken.any(visit => visit.day == day) { richest = day }
+  }
+
+  richest
+}
+
 // The visit that adds most on a free day, or none if none adds anything. The earlier day wins a
-// tie. With `only_day`, no other is tried.
+// tie. `likely_day` is tried first, to rule most of the others out. If it's booked, it's the only
+// one.
 fn best_visit(
   taken: [Visit],
   ledger: Ledger,
   forecasts: [Forecast],
   limits: Limits,
-  only_day: Size? = none,
+  likely_day: Size,
 ) -> Visit? {
-  claim if result is some(visit) { only_day is none or only_day == visit.day }
+  proved require likely_day >= limits.first_day, not has_visit_on(taken, likely_day)
+  claim if result is some(visit) and limits.is_booked(likely_day) { visit.day == likely_day }
   claim if result is some(visit) { is_allowed(visit, forecasts, limits) }
   claim if result is some(visit) {
     every other in taken { other.day != visit.day }
@@ -372,26 +437,42 @@ fn best_visit(
   claim if result is some(visit) { visit.finds() > 0.0 }
   claim if result is none and limits.points_per_visit > 0 {
     every day in limits.first_day..ledger.has_bare_point.size {
-      if (only_day is none or only_day == day) and not has_visit_on(taken, day) {
+      if (day == likely_day or not limits.is_booked(likely_day)) and not has_visit_on(taken, day) {
         ledger.offers_nothing(forecasts, day)
       }
     }
   }
 
-  var best: Visit? = none, most = 0.0
-  for day in limits.first_day..ledger.has_bare_point.size {
-    invariant most >= 0.0 and (best is not none or most == 0.0)
+  var best = best_visit_on(likely_day, ledger.gains, forecasts, limits)
+  if not limits.is_booked(likely_day) {
+    least = best.stops.map(stop => stop.finds).min() else 0.0
+    cutoff = if best.stops.size == limits.points_per_visit { least } else { 0.0 }
+    ceilings = ledger.ceilings(cutoff, limits)
+    var most = best.finds()
+    for day in limits.first_day..ceilings.size {
+      invariant is_allowed(best, forecasts, limits) and not has_visit_on(taken, best.day)
+      invariant every stop in best.stops {
+        stop.finds > 0.0 and adds_finds(ledger.gains, forecasts, stop.point, best.day)
+      }
 
-    if only_day is some(only) and day != only { continue }
-    if not ledger.has_bare_point[day] or taken.any(visit => visit.day == day) { continue }
-    candidate = best_visit_on(day, ledger.gains, forecasts, limits)
-    if candidate.finds() > most {
-      most = candidate.finds()
-      best = candidate
+      invariant identical(most, best.finds())
+      invariant if best.stops.is_empty() and limits.points_per_visit > 0 {
+        ledger.offers_nothing(forecasts, likely_day) and every past in limits.first_day..day {
+          has_visit_on(taken, past) or ledger.offers_nothing(forecasts, past)
+        }
+      }
+
+      if day == likely_day or most > 0.0 and ceilings[day] * worth_moving < most { continue }
+      if not ledger.has_bare_point[day] or taken.any(visit => visit.day == day) { continue }
+      candidate = best_visit_on(day, ledger.gains, forecasts, limits)
+      if candidate.finds() > most or candidate.finds() == most and day < best.day {
+        most = candidate.finds()
+        best = candidate
+      }
     }
   }
 
-  best
+  if best.stops.is_empty() { none } else { best }
 }
 
 // The first visits were placed before the later ones were known. So this moves each visit to its
@@ -434,14 +515,14 @@ fn improve(edit visits: List<Visit>, edit ledger: Ledger, forecasts: [Forecast],
 
       spec walks = ledger.walked
       current = visits.remove(at)
+      gains = current.stops.map(stop => ledger.gains[stop.point])
       ledger.mark(current, false, forecasts)
       prove shows_walks(ledger.walked, forecasts, visits)
       prove not has_visit_on(visits, current.day)
       spec others = ledger
       worth = current.stops.sum(stop => ledger.gains[stop.point][current.day])
       prove if current.stops.is_empty() { worth * worth_moving == 0.0 }
-      only_day: Size? = if limits.is_booked(current.day) { current.day } else { none }
-      if best_visit(visits, ledger, forecasts, limits, only_day) is some(best)
+      if best_visit(visits, ledger, forecasts, limits, current.day) is some(best)
           and best.finds() > worth * worth_moving {
         visits.insert(at, best)
         ledger.mark(best, true, forecasts)
@@ -453,7 +534,7 @@ fn improve(edit visits: List<Visit>, edit ledger: Ledger, forecasts: [Forecast],
         }
 
         visits.insert(at, current)
-        ledger.mark(current, true, forecasts)
+        ledger.put_back(current, gains)
         proof visits_decide_the_walks(walks, ledger.walked, forecasts, visits)
       }
     }
@@ -577,7 +658,8 @@ fn search(forecasts: [Forecast], limits: Limits, survival: Survival, order: Orde
         and every visit in visits { limits.is_booked(visit.day) }
     }
 
-    visit = best_visit(visits, ledger, forecasts, limits) else break
+    likely_day = richest_day(visits, ledger, limits) else break
+    visit = best_visit(visits, ledger, forecasts, limits, likely_day) else break
     spec others = ledger
     ledger.mark(visit, true, forecasts)
     proof a_gainful_visit_saves_finds(others, ledger, visit, forecasts)
