@@ -1486,3 +1486,56 @@ test "a spare visit is used beside a booked day too" with scenarios {
     """
   expect_on_thin_ice("--booked 2027-08-03", stdout)
 }
+
+test "booking the plan's own days, or some of them, keeps its points" with scenarios {
+  (last, mark) = each(("--booked 2027-08-05", ", booked"), ("", ""))
+  expect_output(
+    "--visits 3 --points-per-visit 1 --booked 2027-08-02 --booked 2027-08-04 {last}",
+    points: "A,0,,0,1\nB,0,,0,1\nC,0,,0,1\n",
+    layers: "A,ice,400,5,\nB,ice,400,100,\nC,snow,2027,20,\nC,ice,400,20,\n",
+    weather: """
+      2027-08-01,9,0,0
+      2027-08-02,1,0,0
+      2027-08-03,9,0,8
+      2027-08-04,9,0,8
+      2027-08-05,3,0,0
+
+      """,
+    log: "",
+    stdout: """
+      3 points, from 2027-08-01 to 2027-08-05. Old ice is at least 10 years old.
+
+      SURVEY PLAN
+      3 of 3 visits, saving about 89.8% of the finds that emerge.
+
+      Visit 1: Mon 2027-08-02 (1 °C, 0 mm, 0 h of sun), booked
+      Order  Point  Surface  Oldest ice so far  Finds
+          1  A      ground   AD 400             23.7%
+
+      Visit 2: Wed 2027-08-04 (9 °C, 0 mm, 8 h of sun), booked
+      Order  Point  Surface  Oldest ice so far  Finds
+          1  B      old ice  AD 400             40.3%
+
+      Visit 3: Thu 2027-08-05 (3 °C, 0 mm, 0 h of sun){mark}
+      Order  Point  Surface  Oldest ice so far  Finds
+          1  C      old ice  AD 400             25.8%
+
+      WHEN OLDER ICE IS EXPOSED
+      Point  Exposed     Ice from
+      A      2027-08-01  AD 400
+      B      2027-08-01  AD 400
+      C      2027-08-04  AD 400
+
+      CALENDAR
+      W walk it   # old ice all day   + old ice for part of the day
+      . snow      : firn              - young ice   _ ground
+
+         August 2027
+         1   5
+      A  #W___
+      B  ###W#
+      C  ...+W
+
+      """,
+  )
+}
