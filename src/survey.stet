@@ -772,3 +772,14 @@ pub fn plan(forecasts: [Forecast], limits: Limits) -> List<Visit> {
 
   completed(planned, forecasts, limits, survival)
 }
+
+// Booking days that the plan proposed with no bookings never makes it save less.
+pub proof fn booking_proposed_days_loses_nothing(forecasts: [Forecast], limits: Limits) {
+  require cover_the_same_days(forecasts), limits.has_room_for_bookings()
+  claim if plan(forecasts, Limits { ..limits, booked_days: [] }) returns unbooked
+      and plan(forecasts, limits) returns booked {
+    if every day in limits.booked_days { has_visit_on(unbooked, day) } {
+      saved_finds(booked) >= saved_finds(unbooked)
+    }
+  }
+}

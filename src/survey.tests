@@ -350,3 +350,21 @@ test "the best visit is the one that a full search finds, whichever day is tried
     taken.push(expected else break)
   }
 }
+
+test "booking any of the proposed days saves no less" (
+  skies: [Sky; 8],
+  cores: [Core; 4],
+  more_visits: Few,
+  points_per_visit: Few,
+) {
+  forecasts = patch_of(cores, skies)
+  limits = Limits { ..one_visit, visits: 1 + more_visits, points_per_visit }
+  unbooked = plan(forecasts, limits)
+  var choices: List<List<Size>> = [[]]
+  for visit in unbooked { choices.append(choices.map(days => days + [visit.day])) }
+  for booked_days in choices {
+    booked = plan(forecasts, Limits { ..limits, booked_days })
+    expect modelled_savings(booked, forecasts, 2.0)
+      >= modelled_savings(unbooked, forecasts, 2.0) - 1e-9
+  }
+}
