@@ -16,6 +16,7 @@ None.
 10. Booking a day changes only the plan, never the predicted snow and ice.
 11. Every run on allowed input finishes.
 12. No visit is left unused while a free day that's open to survey would add to what the plan saves.
+13. Booking days that the plan proposed with no bookings never makes it save less.
 
 ## Other rules
 - A visit is one day on the patch, on which the team walks several points.

@@ -113,7 +113,7 @@ The rates are typical values, and haven't been checked against a real patch. Eac
 4. **A tenth of the meltwater refreezes** in the snow just above the ice, as far as there's room.
 5. **A logged depth corrects the cover,** even in a frost, and later days go on from there. An excess comes off the top, and any old ice that this uncovers is exposed that day. A shortfall goes on top as snow of 400 kg/m³. No melting, exposure or finds are undone, so ice that was melted too early isn't put back.
 
-Finds emerge in proportion to the old ice that melts, times the square root of its age, and then decay. A point's first old ice also carries as many as 10 cm of it holds. A logged walk picks up all that lies at its point if the corrected evening is old ice or ground, and otherwise nothing. So log a depth of 0 where you found a point bare. The plan takes the visits that save most, and then moves each while that helps. If that leaves finds for a spare visit, it adds one and goes on. A booked day only changes its points, which are tried both before and after the other visits are placed. It's a good plan, but not always the best possible.
+Finds emerge in proportion to the old ice that melts, times the square root of its age, and then decay. A point's first old ice also carries as many as 10 cm of it holds. A logged walk picks up all that lies at its point if the corrected evening is old ice or ground, and otherwise nothing. So log a depth of 0 where you found a point bare. The plan takes the visits that save most, and then moves each while that helps. If that leaves finds for a spare visit, it adds one and goes on. A booked day only changes its points, which are tried both before and after the other visits are placed. If the plan without bookings visits every booked day and saves more, it's used. It's a good plan, but not always the best possible.
 
 ## What's proved, and what's tested
 Most of the proofs begin once the input has been read, and end before the answer is printed: see "Only tested" below.
@@ -152,6 +152,7 @@ Most of the proofs begin once the input has been read, and end before the answer
 - Every booked day that's still ahead has a visit, and no other visit counts as booked.
 - The bookings are refused just when a date is outside the predicted days, or more days are ahead than the allowance has left.
 - The predicted snow, ice and finds don't depend on the bookings.
+- If the plan without bookings visits every booked day that's still ahead, the plan with them saves no less. That goes by the amounts that the plans give for their walks, which are only tested.
 
 **The weather**
 - Every value in every row is checked, and a row that lacks one gives no reading.

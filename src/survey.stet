@@ -37,6 +37,7 @@ pub data Visit { day: Size, stops: List<Stop> }
 
 pub fn Visit.finds(self) -> F64 {
   claim if every stop in @stops { stop.finds > 0.0 } { (result > 0.0) == (@stops.size > 0) }
+  claim if every stop in @stops { stop.finds > 0.0 } { result >= 0.0 }
   claim if @stops.is_empty() { result == 0.0 }
 
   @stops.sum(stop => stop.finds)
@@ -744,7 +745,32 @@ fn completed(
   }
 }
 
-pub fn saved_finds(visits: [Visit]) -> F64 { visits.sum(visit => visit.finds()) }
+pub fn saved_finds(visits: [Visit]) -> F64 {
+  claim if every visit in visits {
+    every stop in visit.stops { stop.finds > 0.0 }
+  } {
+    result >= 0.0
+  }
+
+  visits.sum(visit => visit.finds())
+}
+
+// The best plan that the search finds around the booked days.
+fn arrange(forecasts: [Forecast], limits: Limits, survival: Survival) -> List<Visit> {
+  proved require cover_the_same_days(forecasts), limits.has_room_for_bookings()
+  claim is_proposal(result, forecasts, limits, survival)
+  claim uses_the_allowance(result, forecasts, limits, survival)
+  claim if walks_nothing(result) { has_nothing_in_reach(forecasts, limits) }
+
+  var planned = search(forecasts, limits, survival, :booked_first)
+  if not limits.booked_days.is_empty() {
+    // A booked day can't move, so it may hold on to points that another day should have had.
+    other = search(forecasts, limits, survival, :booked_last)
+    if saved_finds(other) > saved_finds(planned) * worth_moving { planned = other }
+  }
+
+  completed(planned, forecasts, limits, survival)
+}
 
 // Returns the visits in date order.
 pub fn plan(forecasts: [Forecast], limits: Limits) -> List<Visit> {
@@ -763,14 +789,13 @@ pub fn plan(forecasts: [Forecast], limits: Limits) -> List<Visit> {
   claim uses_the_allowance(result, forecasts, limits, limits.daily_survival())
 
   survival = limits.daily_survival()
-  var planned = search(forecasts, limits, survival, :booked_first)
-  if not limits.booked_days.is_empty() {
-    // A booked day can't move, so it may hold on to points that another day should have had.
-    other = search(forecasts, limits, survival, :booked_last)
-    if saved_finds(other) > saved_finds(planned) * worth_moving { planned = other }
-  }
+  planned = arrange(forecasts, limits, survival)
+  if limits.booked_days.is_empty() { return planned }
 
-  completed(planned, forecasts, limits, survival)
+  // The team may have booked days from this plan, which a search around them can fall short of.
+  unbooked = arrange(forecasts, Limits { ..limits, booked_days: [] }, survival)
+  is_an_option = limits.booked_days.all(day => unbooked.any(visit => visit.day == day))
+  if is_an_option and saved_finds(unbooked) > saved_finds(planned) { unbooked } else { planned }
 }
 
 // Booking days that the plan proposed with no bookings never makes it save less.

@@ -76,3 +76,12 @@ awk -F, '
 grep -q '^7 of 7 remaining visits' report
 booked=$(awk '/, booked$/ { printf "%s ", $4 }' report)
 [ "$booked" = "2027-08-28 2028-01-15 2028-08-20 " ] || { echo "got booked days $booked"; exit 1; }
+
+# Books every day that the plan proposes, which mustn't make it save less.
+share() { awk '/ visits, saving about / { print $7 + 0 }' "$1"; }
+"$PROGRAM" points layers weather --visits 12 --points-per-visit 50 > unbooked
+"$PROGRAM" points layers weather --visits 12 --points-per-visit 50 \
+  $(awk '/^Visit / { print "--booked", $4 }' unbooked) > report
+[ "$(grep -c ', booked$' report)" = 12 ]
+awk "BEGIN { exit !($(share report) >= $(share unbooked) && $(share unbooked) > 0) }" \
+  || { echo "booking fell from $(share unbooked)% to $(share report)%"; exit 1; }
