@@ -160,11 +160,11 @@ Most of the proofs begin once the input has been read, and end before the answer
 - If no row is refused, the weather is accepted exactly when every predicted day has a reading, and each day gets its own row's. Otherwise the refusal names just the days that have none.
 
 **Only tested**
-- Reading the command line and the CSV, with its numbers and dates, and giving each point its own rows. That includes reading and refusing the log's rows.
+- Reading the command line and the CSV, with its numbers and dates, and giving each point its own rows. That includes refusing a repeated option, and reading and refusing the log's headings and rows.
 - The amounts of sleet, of snow on steep slopes, and of sunlight, packing, melt, refreezing, cover and finds. So the day on which a cover melts away is only as good as those.
-- How good the plan is, including the points chosen for a booked day, and the walking order.
+- How good the plan is otherwise, including the points chosen for a booked day, and the walking order.
 - All that's printed, including a refusal's words and exit code. But the lists of walks behind the calendar's `W` and the CSV's `walk_order` are proved to match the plan. On generated seasons, a test reads the report, the calendar and `--csv` back, and compares them with the plan and with each other. Others compare them with generated logs and bookings.
 
 **Checked on every run:** the share of finds that lasts a day, which comes from `--half-life`, is above 0 and at most 1. The proof that the plan has a walk relies on that.
 
-A year of 10,000 points takes about 3 seconds and 200 MB. With `--booked`, the planning takes about twice as long. Reading a log takes about 0.5 KB for each row.
+A year of 10,000 points takes about 3 seconds and 200 MB. With `--booked`, the planning takes up to about three times as long. Reading a log takes about 0.5 KB for each row.

@@ -446,8 +446,9 @@ fn best_visit(
 
   var best = best_visit_on(likely_day, ledger.gains, forecasts, limits)
   if not limits.is_booked(likely_day) {
+    // No ceiling is below the cutoff at every stop, so that has to be less than this visit has.
     least = best.stops.map(stop => stop.finds).min() else 0.0
-    cutoff = if best.stops.size == limits.points_per_visit { least } else { 0.0 }
+    cutoff = if best.stops.size == limits.points_per_visit { 0.999 * least } else { 0.0 }
     ceilings = ledger.ceilings(cutoff, limits)
     var most = best.finds()
     for day in limits.first_day..ceilings.size {
