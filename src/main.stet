@@ -319,6 +319,16 @@ fn outlook_of(options: Options, points: [Point], log: FieldLog, season: Weather)
     at => forecast.run(points[at], log.entries[at], season, climate, options.min_age),
   )
   visits = survey.plan(forecasts, limits)
+
+  // A visit is on a predicted day, since it's either booked or has a point to walk.
+  prove every visit in visits {
+    if visit.stops.size > 0 {
+      survey.is_snow_free(forecasts, visit.stops[0].point, visit.day)
+        and visit.day < season.days.size
+    }
+  }
+
+  prove every visit in visits { visit.day < season.days.size }
   prove every date in options.booked {
     at = date.day_number() - season.first_date().day_number()
     0 <= at < season.days.size and season.days[at].date == date
