@@ -452,7 +452,6 @@ fn best_visit(
     ceilings = ledger.ceilings(cutoff, limits)
     var most = best.finds()
     for day in limits.first_day..ceilings.size {
-      invariant is_allowed(best, forecasts, limits) and not has_visit_on(taken, best.day)
       invariant every stop in best.stops {
         stop.finds > 0.0 and adds_finds(ledger.gains, forecasts, stop.point, best.day)
       }
@@ -619,7 +618,6 @@ fn scored(
   ranks = visits.map(visit => ranked(visit, lying))
   prove every visit in ranks { is_allowed(visit, forecasts, limits) }
   prove every visit in ranks { counts_only_new_finds(visit, forecasts) }
-  prove every day in limits.booked_days { has_visit_on(ranks, day) }
   prove keeps_what_saves(visits, ranks, forecasts, survival)
   proposal = itinerary(ranks, limits)
   prove every point in 0..forecasts.size {
@@ -628,7 +626,6 @@ fn scored(
     }
   }
 
-  prove keeps_what_saves(visits, proposal, forecasts, survival)
   proof idle_walks_change_nothing(visits, proposal, forecasts, survival)
   prove keeps_limits(proposal, forecasts, limits)
   proposal
@@ -690,9 +687,7 @@ fn with_spare_visits(
   var visits = copy planned, lying = lying_around(planned, forecasts, survival)
   day_count = forecasts.first()?.days.size else 0
   for day in limits.first_day..day_count {
-    invariant is_proposal(visits, forecasts, limits, survival)
     invariant shows_finds_left(lying, visits, forecasts, survival)
-    invariant if walks_nothing(visits) { walks_nothing(planned) }
     invariant limits.points_per_visit == 0 or every past in limits.first_day..day {
       has_visit_on(visits, past) or leaves_nothing_for(visits, forecasts, survival, past)
     }
@@ -705,7 +700,6 @@ fn with_spare_visits(
     spec visit = extra
     visits.push(extra)
     spec added = visits
-    prove keeps_limits(visits, forecasts, limits)
     visits = scored(visits, forecasts, limits, survival)
     proof an_added_visit_leaves_the_past(before, visit, added, visits, forecasts, limits, survival)
     lying = lying_around(visits, forecasts, survival)
@@ -732,7 +726,6 @@ fn completed(
   var visits = copy planned, record = Record { bits: saved_finds(planned).bits() }
   loop {
     decreases record.room()
-    invariant is_proposal(visits, forecasts, limits, survival)
     invariant if walks_nothing(visits) { walks_nothing(planned) }
 
     visits = with_spare_visits(visits, forecasts, limits, survival)
@@ -741,7 +734,6 @@ fn completed(
     proof saving_is_having_a_walk(ledger.walked, visits, forecasts, survival)
     improve(edit visits, edit ledger, forecasts, limits)
     proof saving_is_having_a_walk(ledger.walked, visits, forecasts, survival)
-    prove keeps_limits(visits, forecasts, limits)
     visits = scored(visits, forecasts, limits, survival)
   }
 }

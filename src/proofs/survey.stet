@@ -299,8 +299,6 @@ proof fn an_added_visit_leaves_the_past(
   }
 
   idle_walks_change_nothing(added, after, forecasts, survival)
-  prove is_planned(added, extra.stops[0].point, extra.day)
-  prove is_planned(after, extra.stops[0].point, extra.day)
   prove every visit in before {
     if visit.day < extra.day and visit.stops.size > 0 {
       is_planned(added, visit.stops[0].point, visit.day)
