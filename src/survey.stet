@@ -779,6 +779,8 @@ pub fn plan(forecasts: [Forecast], limits: Limits) -> List<Visit> {
 
   // The team is sent out if there's anything to pick up.
   claim if walks_nothing(result) { has_nothing_in_reach(forecasts, limits) }
+
+  // No visit is left unused while finds lie bare on a free day.
   claim uses_the_allowance(result, forecasts, limits, limits.daily_survival())
 
   survival = limits.daily_survival()

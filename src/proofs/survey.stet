@@ -1,5 +1,8 @@
 // Why a plan isn't empty when there's something to pick up. The last visit to be placed had
 // finds lying at its first stop, and no later step can take them from it.
+//
+// And why it uses the allowance. An added visit changes nothing on earlier days, and dropping the
+// walks that it leaves idle changes nothing at all.
 part of survey
 
 // What `lying_finds` works out for one day.
