@@ -3,43 +3,58 @@ import server/scenarios { CommandResult, run_command, start_command, write_file 
 import ./printed { Walk }
 import ./samples { Sky }
 
-const points_csv = """
-  point,slope_deg,aspect_deg,shade,drift
-  Tunga,15,90,0,1
-  Søkket,10,,0.5,2
-  Kanten,25,180,0,0
-  Fonna,5,0,0,1
+// The text of the three files that every run needs.
+data Files { points: Text, layers: Text, weather: Text }
 
-  """
+// Puts the usual header, with the optional columns, above each file's rows.
+fn Files.of_rows(points: Str, layers: Str, weather: Str) -> Files {
+  Files {
+    points: "point,slope_deg,aspect_deg,shade,drift\n{points}",
+    layers: "point,kind,formed,thickness_cm,density_kg_m3\n{layers}",
+    weather: "date,temp_c,precip_mm,sunshine_h\n{weather}",
+  }
+}
 
-const layers_csv = """
-  point,kind,formed,thickness_cm,density_kg_m3
-  Tunga,snow,2027-03-01,10,450
-  Tunga,ice,1650,8,
-  Tunga,ice,1300 BC,200,
-  Søkket,snow,2027,150,
-  Søkket,ice,300,200,
-  Kanten,ice,900,12,
-  Fonna,firn,2025,300,
-
-  """
-
-const weather_csv = """
-  date,temp_c,precip_mm,sunshine_h
-  2027-07-29,7,0,12
-  2027-07-30,9,0,14
-  2027-07-31,8,2,6
-  2027-08-01,-1,12,0
-  2027-08-02,-2,0,9
-  2027-08-03,6,0,11
-  2027-08-04,8,0,13
-
-  """
-
-fn with_tool(scene: fn()) {
-  files: [(Str, [u8]); 3] = [("p.csv", points_csv), ("l.csv", layers_csv), ("w.csv", weather_csv)]
+// Runs the scene on a machine that has the files as p.csv, l.csv and w.csv.
+fn with_files(given: Files, scene: fn()) {
+  files: [(Str, [u8]); 3] = [
+    ("p.csv", given.points),
+    ("l.csv", given.layers),
+    ("w.csv", given.weather),
+  ]
   scenarios.run(main, autostart: false, files: files, scene)
 }
+
+// A week with a snowfall in the middle. test/week.txt and test/week.csv have its answers.
+const week = Files.of_rows(
+  points: """
+    Tunga,15,90,0,1
+    Søkket,10,,0.5,2
+    Kanten,25,180,0,0
+    Fonna,5,0,0,1
+
+    """,
+  layers: """
+    Tunga,snow,2027-03-01,10,450
+    Tunga,ice,1650,8,
+    Tunga,ice,1300 BC,200,
+    Søkket,snow,2027,150,
+    Søkket,ice,300,200,
+    Kanten,ice,900,12,
+    Fonna,firn,2025,300,
+
+    """,
+  weather: """
+    2027-07-29,7,0,12
+    2027-07-30,9,0,14
+    2027-07-31,8,2,6
+    2027-08-01,-1,12,0
+    2027-08-02,-2,0,9
+    2027-08-03,6,0,11
+    2027-08-04,8,0,13
+
+    """,
+)
 
 fn run_with(options: Str, visits: Int = 2) -> CommandResult {
   run_command("p.csv l.csv w.csv --visits={visits} {options}")
@@ -52,7 +67,7 @@ fn failure(exit_code: u8, message: Str) -> CommandResult {
 const whole_report: Str = embed "../test/week.txt"
 
 test "a week's report" with scenarios {
-  with_tool(() => {
+  with_files(week, () => {
     expect run_with("") == CommandResult { stdout: whole_report }
   })
 }
@@ -60,15 +75,15 @@ test "a week's report" with scenarios {
 const whole_sheet: Str = embed "../test/week.csv"
 
 test "the same week as CSV" with scenarios {
-  with_tool(() => {
+  with_files(week, () => {
     expect run_with("--csv") == CommandResult { stdout: whole_sheet }
   })
 }
 
 test "a point's name can't run as a formula, or garble the report" with scenarios {
-  with_tool(() => {
-    write_file("p.csv", points_csv.replace("Fonna", "=1+1").replace("Tunga", "\u{1b}[2J"))
-    write_file("l.csv", layers_csv.replace("Fonna", "=1+1").replace("Tunga", "\u{1b}[2J"))
+  points = week.points.replace("Fonna", "=1+1").replace("Tunga", "\u{1b}[2J")
+  layers = week.layers.replace("Fonna", "=1+1").replace("Tunga", "\u{1b}[2J")
+  with_files(Files { ..week, points, layers }, () => {
     expect run_with("--csv").stdout.contains("'=1+1")
     expect run_with("") is CommandResult { exit_code: 0, stdout, .. }
       and not stdout.contains("\u{1b}")
@@ -76,8 +91,7 @@ test "a point's name can't run as a formula, or garble the report" with scenario
 }
 
 test "a missing day is refused by date, and nothing is predicted" with scenarios {
-  with_tool(() => {
-    write_file("w.csv", weather_csv.replace("2027-08-02,-2,0,9\n", ""))
+  with_files(Files { ..week, weather: week.weather.replace("2027-08-02,-2,0,9\n", "") }, () => {
     expect run_with("") == failure(1, "w.csv: the weather is missing for 2027-08-02")
     expect run_with("--end 2027-08-01").exit_code == 0
     expect run_with("--start 2027-08-03 --end 2027-08-06")
@@ -86,7 +100,7 @@ test "a missing day is refused by date, and nothing is predicted" with scenarios
 }
 
 test "a faulty file is named" with scenarios {
-  with_tool(() => {
+  with_files(week, () => {
     expect run_command("l.csv p.csv w.csv --visits 2")
       == failure(1, "l.csv: there's no column named slope_deg")
     expect run_command("p.csv x.csv w.csv --visits 2")
@@ -98,8 +112,8 @@ test "a faulty file is named" with scenarios {
 
 test "twelve metres of snow aren't taken for a centimetre" with scenarios {
   (separator, depth) = each((";", "1.200"), ("\t", "1,200"))
-  with_tool(() => {
-    write_file("l.csv", layers_csv.replace(",", separator).replace("150", depth))
+  layers = week.layers.replace(",", separator).replace("150", depth)
+  with_files(Files { ..week, layers }, () => {
     expect run_with("") == failure(
       1,
       "l.csv: line 5: thickness_cm is \"{depth}\", which could mean 1.2 or 1200"
@@ -118,12 +132,12 @@ test "options are checked" with scenarios {
     "--melt-factor nan",
     "--start 2027-08-02 --end 2027-08-01",
   )
-  with_tool(() => { expect run_with(option).exit_code == 2 })
+  with_files(week, () => { expect run_with(option).exit_code == 2 })
 }
 
 test "--help gives the least value that each limit accepts" with scenarios {
   (option, least) = each(("--visits", 0), ("--points-per-visit", 1))
-  with_tool(() => {
+  with_files(week, () => {
     help = run_command("--help").stdout
     expect help.lines().first_where(line => line.contains("{option} N")) is some(line)
       and line.count("at least") == 1
@@ -136,7 +150,7 @@ test "--help gives the least value that each limit accepts" with scenarios {
 }
 
 test "options reach the prediction" with scenarios {
-  with_tool(() => {
+  with_files(week, () => {
     expect not run_with("--min-age 500").stdout.contains("AD 1650")
     expect not run_with("--melt-factor 0.1").stdout.contains("AD 1650")
     expect not run_with("--latitude=-90").stdout.contains("1300 BC")
@@ -149,7 +163,7 @@ fn visit_dates(result: CommandResult) -> List<Text> {
 }
 
 test "a large allowance never sends the team onto the fresh snow of 1 to 3 August" with scenarios {
-  with_tool(() => {
+  with_files(week, () => {
     // The wind keeps Kanten clear of snow, but its ice has gone by then, and so have its finds.
     expect visit_dates(run_with("", 99)) == ["2027-07-29", "2027-07-30", "2027-07-31", "2027-08-04"]
 
@@ -161,7 +175,7 @@ test "a large allowance never sends the team onto the fresh snow of 1 to 3 Augus
 }
 
 test "the team's limits are kept" with scenarios {
-  with_tool(() => {
+  with_files(week, () => {
     for visits in 0..=4 { expect visit_dates(run_with("", visits)).size == visits }
     expect run_with("", -1).exit_code == 2
     expect run_command("p.csv l.csv w.csv").exit_code == 2
@@ -173,14 +187,14 @@ test "the team's limits are kept" with scenarios {
 }
 
 test "the faster objects decay, the sooner the visit" with scenarios {
-  with_tool(() => {
+  with_files(week, () => {
     expect visit_dates(run_with("--half-life 1", 1)) == ["2027-07-31"]
     expect visit_dates(run_with("--half-life 100", 1)) == ["2027-08-04"]
   })
 }
 
 test "an empty plan says why" with scenarios {
-  with_tool(() => {
+  with_files(week, () => {
     expect run_with("", 0).stdout.contains("No visit is proposed: the allowance is 0.\n")
     expect run_with("--min-age 9000").stdout.contains("No visit is proposed: no point with finds")
   })
@@ -189,27 +203,21 @@ test "an empty plan says why" with scenarios {
 test "the ends of every range can be run" with scenarios {
   thickness = each("0.01", "500000")
   option = each("--melt-factor 100 --half-life 0.1", "--melt-factor 1e-300 --half-life 36500")
-  with_tool(() => {
-    write_file("p.csv", "point,slope_deg,aspect_deg,shade,drift\nA,0,360,0,100\nB,90,0,1,0\n")
-    write_file(
-      "l.csv",
-      """
-        point,kind,formed,thickness_cm,density_kg_m3
-        A,snow,9999-12-28,{thickness},10
-        A,firn,1,{thickness},829.999
-        A,ice,1000001 BC,{thickness},917
-        B,ice,1000000 BP,{thickness},830
-        """,
-    )
-    write_file(
-      "w.csv",
-      """
-        date,temp_c,precip_mm,sunshine_h
-        9999-12-29,-90,900,0
-        9999-12-30,60,900,24
-        9999-12-31,60,0,24
-        """,
-    )
+  files = Files.of_rows(
+    points: "A,0,360,0,100\nB,90,0,1,0\n",
+    layers: """
+      A,snow,9999-12-28,{thickness},10
+      A,firn,1,{thickness},829.999
+      A,ice,1000001 BC,{thickness},917
+      B,ice,1000000 BP,{thickness},830
+      """,
+    weather: """
+      9999-12-29,-90,900,0
+      9999-12-30,60,900,24
+      9999-12-31,60,0,24
+      """,
+  )
+  with_files(files, () => {
     result = run_with("{option} --latitude=-90", 1_000_000_000)
     expect (result.exit_code, result.stderr) == (0, "")
     expect visit_dates(result).size > 0
@@ -222,10 +230,8 @@ const example_weather: Str = embed "../example/weather.csv"
 const example_log: Str = embed "../example/log.csv"
 
 test "the README's example" with scenarios {
-  with_tool(() => {
-    write_file("p.csv", example_points)
-    write_file("l.csv", example_layers)
-    write_file("w.csv", example_weather)
+  files = Files { points: example_points, layers: example_layers, weather: example_weather }
+  with_files(files, () => {
     expect visit_dates(run_with("--points-per-visit 3", 3))
       == ["2027-07-29", "2027-08-29", "2027-09-18"]
     expect run_with("--points-per-visit 3 --booked 2027-08-20", 3).stdout.contains("""
@@ -242,7 +248,7 @@ test "the README's example" with scenarios {
 }
 
 test "a reader that goes away ends the tool with 141" with scenarios {
-  with_tool(() => {
+  with_files(week, () => {
     process = start_command("p.csv l.csv w.csv --visits 2")
     process.close_output()
     expect process.wait_for_exit(1m) == 141
@@ -303,6 +309,10 @@ const mixed_layers = """
 
   """
 
+fn Season.files(self) -> Files {
+  Files { points: mixed_points, layers: mixed_layers, weather: @weather_csv() }
+}
+
 // Predicts and plans the season without going through main.
 fn Season.forecasts(self) -> List<Forecast> {
   season = weather.parse(@weather_csv())
@@ -346,10 +356,7 @@ fn symbol_for(entry: printed.Entry, finds: F64) -> Char {
 
 test "the report, the calendar and --csv all show the plan's walks" (season: Season)
     with scenarios {
-  with_tool(() => {
-    write_file("p.csv", mixed_points)
-    write_file("l.csv", mixed_layers)
-    write_file("w.csv", season.weather_csv())
+  with_files(season.files(), () => {
     options =
       "--points-per-visit {season.points_per_visit} --survey-from {season.date(season.closed_days)}"
     text = run_with(options, season.visits).stdout
@@ -390,7 +397,7 @@ fn run_with_log(rows: Str, options: Str = "", visits: Int = 2) -> CommandResult 
 }
 
 test "a log with no rows has no table, and changes no plan" with scenarios {
-  with_tool(() => {
+  with_files(week, () => {
     expect run_with_log("").stdout
       == whole_report
         .replace(
@@ -404,7 +411,7 @@ test "a log with no rows has no table, and changes no plan" with scenarios {
 }
 
 test "the log is listed by date and then by point, and the visits' numbers go on" with scenarios {
-  with_tool(() => {
+  with_files(week, () => {
     rows = "2027-07-30,Kanten,yes,\n2027-07-30,Tunga,yes,0\n2027-07-29,Fonna,no,250\n"
     expect run_with_log(rows, visits: 4).stdout.lines()[2..14] == [
       "FIELD LOG",
@@ -424,7 +431,7 @@ test "the log is listed by date and then by point, and the visits' numbers go on
 }
 
 test "--csv marks the logged walks, and not a depth alone" with scenarios {
-  with_tool(() => {
+  with_files(week, () => {
     sheet = run_with_log("2027-07-30,Fonna,yes,9\n2027-07-29,Fonna,no,250\n", "--csv").stdout
     expect sheet.lines().filter(line => line.ends_with(",yes"))
       == ["Fonna,2027-07-30,firn,firn,no,9.0,,,yes"]
@@ -432,7 +439,7 @@ test "--csv marks the logged walks, and not a depth alone" with scenarios {
 }
 
 test "no day is proposed up to the log's latest date, or before --survey-from" with scenarios {
-  with_tool(() => {
+  with_files(week, () => {
     depth = "2027-07-30,Fonna,no,250\n"
     expect visit_dates(run_with_log(depth, "", 99)) == ["2027-07-31", "2027-08-04"]
     expect visit_dates(run_with_log(depth, "--survey-from 2027-07-29", 99))
@@ -449,14 +456,14 @@ test "with no visits left, the allowance is used up, unless it was 0" with scena
     (1, "2 of 1 visit made.", "the allowance is used up"),
     (2, "2 of 2 visits made.", "the allowance is used up"),
   )
-  with_tool(() => {
+  with_files(week, () => {
     text = run_with_log("2027-07-29,Kanten,yes,\n2027-07-30,Fonna,yes,\n", "", visits).stdout
     expect text.contains("\n{made}\n") and text.contains("No visit is proposed: {reason}.\n")
   })
 }
 
 test "a faulty log is refused by file and line, and nothing is predicted" with scenarios {
-  with_tool(() => {
+  with_files(week, () => {
     expect run_with_log("2027-07-29,Tunga,yes,\n2027-08-02,Tunga,yes,\n", "--end 2027-08-01")
       == failure(
         1,
@@ -494,10 +501,7 @@ test "with any log, the outputs agree with it and keep the team's rules" (
     "{date},{point},{if note.is_walked { "yes" } else { "no" }},{note.stake.cell}\n"
   })
 
-  with_tool(() => {
-    write_file("p.csv", mixed_points)
-    write_file("l.csv", mixed_layers)
-    write_file("w.csv", season.weather_csv())
+  with_files(season.files(), () => {
     text = run_with_log(rows.join(""), "", season.visits).stdout
     sheet = run_with_log(rows.join(""), "--csv", season.visits).stdout
 
@@ -522,20 +526,8 @@ test "with any log, the outputs agree with it and keep the team's rules" (
   })
 }
 
-// The cases that the owner gave with the field log.
-fn expect_output(options: Str, points: Str, layers: Str, weather: Str, log: Str, stdout: Str) {
-  with_tool(() => {
-    write_file("p.csv", "point,slope_deg,aspect_deg,shade,drift\n{points}")
-    write_file("l.csv", "point,kind,formed,thickness_cm,density_kg_m3\n{layers}")
-    write_file("w.csv", "date,temp_c,precip_mm,sunshine_h\n{weather}")
-    write_file("log.csv", log)
-    expect run_command("p.csv l.csv w.csv {options}") == CommandResult { stdout }
-  })
-}
-
 test "a trip's walks and depths give a new plan" with scenarios {
-  expect_output(
-    "--visits 2 --log log.csv",
+  files = Files.of_rows(
     points: "Tongue,10,,0,1\nHollow,10,,0,1\nLee,10,,0,1\n",
     layers: """
       Tongue,ice,1300 BC,200,
@@ -556,57 +548,60 @@ test "a trip's walks and depths give a new plan" with scenarios {
       2027-08-08,-2,12,0
 
       """,
-    log: """
-      date,point,walked,cover_cm
-      2027-08-04,Lee,no,15
-      2027-08-04,Hollow,yes,0
-      2027-08-04,Tongue,Yes,
-      2027-08-02,Lee,no,40
-
-      """,
-    stdout: """
-      3 points, from 2027-08-01 to 2027-08-08. Old ice is at least 10 years old.
-
-      FIELD LOG
-      1 of 2 visits made.
-
-      Date        Point   Walked  Predicted cm  Measured cm
-      2027-08-02  Lee     no              73.6         40.0
-      2027-08-04  Tongue  yes              0.0            -
-      2027-08-04  Hollow  yes              0.0          0.0
-      2027-08-04  Lee     no              24.3         15.0
-
-      SURVEY PLAN
-      1 of 1 remaining visit, saving about 27.6% of the finds that emerge.
-
-      Visit 2: Sat 2027-08-07 (4.5 °C, 0 mm, 4 h of sun)
-      Order  Point   Surface  Oldest ice so far  Finds
-          1  Hollow  old ice  2200 BC            14.6%
-          2  Tongue  old ice  1300 BC            13.0%
-
-      WHEN OLDER ICE IS EXPOSED
-      Point   Exposed     Ice from
-      Tongue  2027-08-01  1300 BC
-      Hollow  2027-08-02  2200 BC
-      Lee     2027-08-07  AD 400
-
-      CALENDAR
-      W walk it   # old ice all day   + old ice for part of the day   X walked
-      . snow      : firn              - young ice   _ ground
-
-              August 2027
-              1   5
-      Tongue  ###X##W.
-      Hollow  .+#X##W.
-      Lee     ......+.
-
-      """,
   )
+  log = """
+    date,point,walked,cover_cm
+    2027-08-04,Lee,no,15
+    2027-08-04,Hollow,yes,0
+    2027-08-04,Tongue,Yes,
+    2027-08-02,Lee,no,40
+
+    """
+  stdout = """
+    3 points, from 2027-08-01 to 2027-08-08. Old ice is at least 10 years old.
+
+    FIELD LOG
+    1 of 2 visits made.
+
+    Date        Point   Walked  Predicted cm  Measured cm
+    2027-08-02  Lee     no              73.6         40.0
+    2027-08-04  Tongue  yes              0.0            -
+    2027-08-04  Hollow  yes              0.0          0.0
+    2027-08-04  Lee     no              24.3         15.0
+
+    SURVEY PLAN
+    1 of 1 remaining visit, saving about 27.6% of the finds that emerge.
+
+    Visit 2: Sat 2027-08-07 (4.5 °C, 0 mm, 4 h of sun)
+    Order  Point   Surface  Oldest ice so far  Finds
+        1  Hollow  old ice  2200 BC            14.6%
+        2  Tongue  old ice  1300 BC            13.0%
+
+    WHEN OLDER ICE IS EXPOSED
+    Point   Exposed     Ice from
+    Tongue  2027-08-01  1300 BC
+    Hollow  2027-08-02  2200 BC
+    Lee     2027-08-07  AD 400
+
+    CALENDAR
+    W walk it   # old ice all day   + old ice for part of the day   X walked
+    . snow      : firn              - young ice   _ ground
+
+            August 2027
+            1   5
+    Tongue  ###X##W.
+    Hollow  .+#X##W.
+    Lee     ......+.
+
+    """
+  with_files(files, () => {
+    write_file("log.csv", log)
+    expect run_with("--log log.csv", visits: 2) == CommandResult { stdout }
+  })
 }
 
 test "too many visits are no error, and --points-per-visit doesn't limit the log" with scenarios {
-  expect_output(
-    "--visits 1 --log log.csv --points-per-visit 1",
+  files = Files.of_rows(
     points: "Tongue,10,,0,1\nLee,10,,0,1\n",
     layers: "Tongue,ice,1300 BC,200,\nLee,snow,2026-10-12,90,\nLee,ice,400,200,\n",
     weather: """
@@ -617,48 +612,51 @@ test "too many visits are no error, and --points-per-visit doesn't limit the log
       2027-08-05,5,0,4
 
       """,
-    log: """
-      date,point,walked
-      2027-08-01,Tongue,yes
-      2027-08-03,Tongue,yes
-      2027-08-03,Lee,yes
-
-      """,
-    stdout: """
-      2 points, from 2027-08-01 to 2027-08-05. Old ice is at least 10 years old.
-
-      FIELD LOG
-      2 of 1 visit made.
-
-      Date        Point   Walked  Predicted cm  Measured cm
-      2027-08-01  Tongue  yes              0.0            -
-      2027-08-03  Tongue  yes              0.0            -
-      2027-08-03  Lee     yes             64.5            -
-
-      SURVEY PLAN
-      No visit is proposed: the allowance is used up.
-
-      WHEN OLDER ICE IS EXPOSED
-      Point   Exposed     Ice from
-      Tongue  2027-08-01  1300 BC
-      Lee     never       (at least 52.0 cm covers it)
-
-      CALENDAR
-      W walk it   # old ice all day   + old ice for part of the day   X walked
-      . snow      : firn              - young ice   _ ground
-
-              August 2027
-              1   5
-      Tongue  X#X##
-      Lee     ..X..
-
-      """,
   )
+  log = """
+    date,point,walked
+    2027-08-01,Tongue,yes
+    2027-08-03,Tongue,yes
+    2027-08-03,Lee,yes
+
+    """
+  stdout = """
+    2 points, from 2027-08-01 to 2027-08-05. Old ice is at least 10 years old.
+
+    FIELD LOG
+    2 of 1 visit made.
+
+    Date        Point   Walked  Predicted cm  Measured cm
+    2027-08-01  Tongue  yes              0.0            -
+    2027-08-03  Tongue  yes              0.0            -
+    2027-08-03  Lee     yes             64.5            -
+
+    SURVEY PLAN
+    No visit is proposed: the allowance is used up.
+
+    WHEN OLDER ICE IS EXPOSED
+    Point   Exposed     Ice from
+    Tongue  2027-08-01  1300 BC
+    Lee     never       (at least 52.0 cm covers it)
+
+    CALENDAR
+    W walk it   # old ice all day   + old ice for part of the day   X walked
+    . snow      : firn              - young ice   _ ground
+
+            August 2027
+            1   5
+    Tongue  X#X##
+    Lee     ..X..
+
+    """
+  with_files(files, () => {
+    write_file("log.csv", log)
+    expect run_with("--log log.csv --points-per-visit 1", visits: 1) == CommandResult { stdout }
+  })
 }
 
 test "depths take snow and firn off in a frost, down to old ice or the ground" with scenarios {
-  expect_output(
-    "--visits 1 --log log.csv --csv",
+  files = Files.of_rows(
     points: "Ridge,10,,0,1\nEdge,10,,0,1\n",
     layers: """
       Ridge,snow,2026-10-12,30,
@@ -676,35 +674,38 @@ test "depths take snow and firn off in a frost, down to old ice or the ground" w
       2027-08-06,-3,0,2
 
       """,
-    log: """
-      date,point,walked,cover_cm
-      2027-08-01,Ridge,no,12
-      2027-08-03,Ridge,no,0
-      2027-08-02,Edge,no,0
-
-      """,
-    stdout: """
-      point,date,morning,evening,bare,cover_cm,oldest_exposed,walk_order,walked
-      Ridge,2027-08-01,snow,firn,no,12.0,,,no
-      Ridge,2027-08-02,firn,firn,no,12.0,,,no
-      Ridge,2027-08-03,firn,old ice,no,0.0,AD 1500,,no
-      Ridge,2027-08-04,old ice,old ice,yes,0.0,AD 1500,1,no
-      Ridge,2027-08-05,snow,snow,no,5.0,AD 1500,,no
-      Ridge,2027-08-06,snow,snow,no,4.5,AD 1500,,no
-      Edge,2027-08-01,snow,snow,no,24.9,,,no
-      Edge,2027-08-02,snow,ground,no,0.0,,,no
-      Edge,2027-08-03,ground,ground,yes,0.0,,,no
-      Edge,2027-08-04,ground,ground,yes,0.0,,,no
-      Edge,2027-08-05,snow,snow,no,5.0,,,no
-      Edge,2027-08-06,snow,snow,no,4.5,,,no
-
-      """,
   )
+  log = """
+    date,point,walked,cover_cm
+    2027-08-01,Ridge,no,12
+    2027-08-03,Ridge,no,0
+    2027-08-02,Edge,no,0
+
+    """
+  stdout = """
+    point,date,morning,evening,bare,cover_cm,oldest_exposed,walk_order,walked
+    Ridge,2027-08-01,snow,firn,no,12.0,,,no
+    Ridge,2027-08-02,firn,firn,no,12.0,,,no
+    Ridge,2027-08-03,firn,old ice,no,0.0,AD 1500,,no
+    Ridge,2027-08-04,old ice,old ice,yes,0.0,AD 1500,1,no
+    Ridge,2027-08-05,snow,snow,no,5.0,AD 1500,,no
+    Ridge,2027-08-06,snow,snow,no,4.5,AD 1500,,no
+    Edge,2027-08-01,snow,snow,no,24.9,,,no
+    Edge,2027-08-02,snow,ground,no,0.0,,,no
+    Edge,2027-08-03,ground,ground,yes,0.0,,,no
+    Edge,2027-08-04,ground,ground,yes,0.0,,,no
+    Edge,2027-08-05,snow,snow,no,5.0,,,no
+    Edge,2027-08-06,snow,snow,no,4.5,,,no
+
+    """
+  with_files(files, () => {
+    write_file("log.csv", log)
+    expect run_with("--log log.csv --csv", visits: 1) == CommandResult { stdout }
+  })
 }
 
 test "measured snow covers bare ice until it has melted" with scenarios {
-  expect_output(
-    "--visits 1 --log log.csv --csv",
+  files = Files.of_rows(
     points: "Tongue,10,,0,1\n",
     layers: "Tongue,ice,1300 BC,200,\n",
     weather: """
@@ -717,24 +718,27 @@ test "measured snow covers bare ice until it has melted" with scenarios {
       2027-08-07,6,0,7
 
       """,
-    log: "date;point;walked;cover_cm;note\n02.08.2027;Tongue;no;17,5;stake 3\n",
-    stdout: """
-      point,date,morning,evening,bare,cover_cm,oldest_exposed,walk_order,walked
-      Tongue,2027-08-01,old ice,old ice,yes,0.0,1300 BC,,no
-      Tongue,2027-08-02,old ice,snow,no,17.5,1300 BC,,no
-      Tongue,2027-08-03,snow,snow,no,11.5,1300 BC,,no
-      Tongue,2027-08-04,snow,snow,no,4.9,1300 BC,,no
-      Tongue,2027-08-05,snow,old ice,no,0.0,1300 BC,,no
-      Tongue,2027-08-06,old ice,old ice,yes,0.0,1300 BC,,no
-      Tongue,2027-08-07,old ice,old ice,yes,0.0,1300 BC,1,no
-
-      """,
   )
+  log = "date;point;walked;cover_cm;note\n02.08.2027;Tongue;no;17,5;stake 3\n"
+  stdout = """
+    point,date,morning,evening,bare,cover_cm,oldest_exposed,walk_order,walked
+    Tongue,2027-08-01,old ice,old ice,yes,0.0,1300 BC,,no
+    Tongue,2027-08-02,old ice,snow,no,17.5,1300 BC,,no
+    Tongue,2027-08-03,snow,snow,no,11.5,1300 BC,,no
+    Tongue,2027-08-04,snow,snow,no,4.9,1300 BC,,no
+    Tongue,2027-08-05,snow,old ice,no,0.0,1300 BC,,no
+    Tongue,2027-08-06,old ice,old ice,yes,0.0,1300 BC,,no
+    Tongue,2027-08-07,old ice,old ice,yes,0.0,1300 BC,1,no
+
+    """
+  with_files(files, () => {
+    write_file("log.csv", log)
+    expect run_with("--log log.csv --csv", visits: 1) == CommandResult { stdout }
+  })
 }
 
 test "a walk under snow leaves its finds for later" with scenarios {
-  expect_output(
-    "--visits 2 --log log.csv",
+  files = Files.of_rows(
     points: "North,10,,0,2\nSouth,10,,0,0.1\n",
     layers: "North,ice,1300 BC,200,\nSouth,ice,1300 BC,200,\n",
     weather: """
@@ -747,41 +751,45 @@ test "a walk under snow leaves its finds for later" with scenarios {
       2027-08-07,-3,6,0
 
       """,
-    log: "date,point,walked,cover_cm\n2027-08-03,North,yes,-\n2027-08-03,South,yes,\n",
-    stdout: """
-      2 points, from 2027-08-01 to 2027-08-07. Old ice is at least 10 years old.
-
-      FIELD LOG
-      1 of 2 visits made.
-
-      Date        Point  Walked  Predicted cm  Measured cm
-      2027-08-03  North  yes             25.5            -
-      2027-08-03  South  yes              0.0            -
-
-      SURVEY PLAN
-      1 of 1 remaining visit, saving about 60.5% of the finds that emerge.
-
-      Visit 2: Fri 2027-08-06 (6 °C, 0 mm, 5 h of sun)
-      Order  Point  Surface  Oldest ice so far  Finds
-          1  North  old ice  1300 BC            39.1%
-          2  South  old ice  1300 BC            21.3%
-
-      WHEN OLDER ICE IS EXPOSED
-      Point  Exposed     Ice from
-      North  2027-08-01  1300 BC
-      South  2027-08-01  1300 BC
-
-      CALENDAR
-      W walk it   # old ice all day   + old ice for part of the day   X walked
-      . snow      : firn              - young ice   _ ground
-
-             August 2027
-             1   5
-      North  ##X+#W.
-      South  ##X##W.
-
-      """,
   )
+  log = "date,point,walked,cover_cm\n2027-08-03,North,yes,-\n2027-08-03,South,yes,\n"
+  stdout = """
+    2 points, from 2027-08-01 to 2027-08-07. Old ice is at least 10 years old.
+
+    FIELD LOG
+    1 of 2 visits made.
+
+    Date        Point  Walked  Predicted cm  Measured cm
+    2027-08-03  North  yes             25.5            -
+    2027-08-03  South  yes              0.0            -
+
+    SURVEY PLAN
+    1 of 1 remaining visit, saving about 60.5% of the finds that emerge.
+
+    Visit 2: Fri 2027-08-06 (6 °C, 0 mm, 5 h of sun)
+    Order  Point  Surface  Oldest ice so far  Finds
+        1  North  old ice  1300 BC            39.1%
+        2  South  old ice  1300 BC            21.3%
+
+    WHEN OLDER ICE IS EXPOSED
+    Point  Exposed     Ice from
+    North  2027-08-01  1300 BC
+    South  2027-08-01  1300 BC
+
+    CALENDAR
+    W walk it   # old ice all day   + old ice for part of the day   X walked
+    . snow      : firn              - young ice   _ ground
+
+           August 2027
+           1   5
+    North  ##X+#W.
+    South  ##X##W.
+
+    """
+  with_files(files, () => {
+    write_file("log.csv", log)
+    expect run_with("--log log.csv", visits: 2) == CommandResult { stdout }
+  })
 }
 
 test "a mistyped point, a wrong year and a repeat are refused" with scenarios {
@@ -796,28 +804,12 @@ test "a mistyped point, a wrong year and a repeat are refused" with scenarios {
       "line 4: Lee is listed twice on 2027-08-02",
     ),
   )
-  with_tool(() => {
-    write_file("p.csv", "point,slope_deg,aspect_deg,shade,drift\nTongue,10,,0,1\nLee,10,,0,1\n")
-    write_file(
-      "l.csv",
-      """
-        point,kind,formed,thickness_cm,density_kg_m3
-        Tongue,ice,1300 BC,200,
-        Lee,snow,2026-10-12,90,
-        Lee,ice,400,200,
-
-        """,
-    )
-    write_file(
-      "w.csv",
-      """
-        date,temp_c,precip_mm,sunshine_h
-        2027-08-01,6,0,8
-        2027-08-02,7,0,9
-        2027-08-03,8,0,10
-
-        """,
-    )
+  files = Files.of_rows(
+    points: "Tongue,10,,0,1\nLee,10,,0,1\n",
+    layers: "Tongue,ice,1300 BC,200,\nLee,snow,2026-10-12,90,\nLee,ice,400,200,\n",
+    weather: "2027-08-01,6,0,8\n2027-08-02,7,0,9\n2027-08-03,8,0,10\n",
+  )
+  with_files(files, () => {
     expect run_with_log(rows) == failure(1, "log.csv: {message}")
   })
 }
@@ -828,7 +820,7 @@ fn booked_dates(result: CommandResult) -> List<Text> {
 }
 
 test "booked dates come in any order, and a repeat counts once" with scenarios {
-  with_tool(() => {
+  with_files(week, () => {
     result = run_with("--booked 2027-08-04 --booked 2027-07-29 --booked 2027-08-04")
     expect booked_dates(result) == ["2027-07-29", "2027-08-04"]
     expect result == run_with("--booked 2027-07-29 --booked 2027-08-04")
@@ -839,14 +831,14 @@ test "booked dates come in any order, and a repeat counts once" with scenarios {
 
 test "a booked date is written like the other options' dates" with scenarios {
   date = each("04.08.2027", "2027-02-30", "2027-08-03,2027-08-04")
-  with_tool(() => {
+  with_files(week, () => {
     expect run_with("--survey-from {date}").exit_code == 2
     expect run_with("--booked {date}").exit_code == 2
   })
 }
 
 test "booked dates outside the predicted days are refused, even if they've passed" with scenarios {
-  with_tool(() => {
+  with_files(week, () => {
     span = "the predicted days are 2027-07-30 to 2027-08-03"
     options = "--start 2027-07-30 --end 2027-08-03 --survey-from 2027-08-01 --booked 2027-08-03"
     expect run_with("{options} --booked 2027-07-29")
@@ -857,7 +849,7 @@ test "booked dates outside the predicted days are refused, even if they've passe
 }
 
 test "a booked day that has passed is ignored, and uses no visit" with scenarios {
-  with_tool(() => {
+  with_files(week, () => {
     passed = "--booked 2027-07-29 --booked 2027-07-30"
     expect run_with("{passed} --survey-from 2027-07-31", 1)
       == run_with("--survey-from 2027-07-31", 1)
@@ -870,7 +862,7 @@ test "a booked day that has passed is ignored, and uses no visit" with scenarios
 
 test "more booked days than the allowance has left are refused" with scenarios {
   format = each("", "--csv")
-  with_tool(() => {
+  with_files(week, () => {
     ahead = "{format} --booked 2027-08-04 --booked 2027-07-31"
     message = "--booked has 2027-07-31, 2027-08-04 still ahead, but the allowance has"
     expect run_with(ahead, 0) == failure(1, "{message} 0 visits left")
@@ -886,7 +878,7 @@ test "more booked days than the allowance has left are refused" with scenarios {
 }
 
 test "a booked day is listed, and its month drawn, even if no finds ever emerge" with scenarios {
-  with_tool(() => {
+  with_files(week, () => {
     text = run_with("--min-age 9000 --booked 2027-08-02").stdout
     expect text.lines()[3..8] == [
       "1 of 2 visits, saving nothing.",
@@ -918,10 +910,7 @@ test "with any bookings, just those ahead are booked, and only the plan changes"
   has_passed = dates.filter(date => date < from or trip is some(day) and date <= season.date(day))
   ahead = Set.of(dates).difference(Set.of(has_passed)).keys().sorted().map(date => "{date}")
   visits_left = max(season.visits - rows.count("yes"), 0)
-  with_tool(() => {
-    write_file("p.csv", mixed_points)
-    write_file("l.csv", mixed_layers)
-    write_file("w.csv", season.weather_csv())
+  with_files(season.files(), () => {
     result = run_with_log(rows, "{options} {booked}", season.visits)
     if ahead.size > visits_left {
       expect result is CommandResult { exit_code: 1, stdout: "", stderr, .. }
@@ -951,9 +940,8 @@ test "with any bookings, just those ahead are booked, and only the plan changes"
   })
 }
 
-// The cases that the owner gave with --booked. They differ only in their points, options and log.
+// Ten days with no snow.
 const august_weather = """
-  date,temp_c,precip_mm,sunshine_h
   2027-08-01,6,0,8
   2027-08-02,7,0,9
   2027-08-03,8,0,10
@@ -974,16 +962,12 @@ table Site | row: Str {
   ridge    | "Ridge,ice,850,10,"
 }
 
-fn expect_in_august(sites: [Site], options: Str, expected: CommandResult, log: Str = "") {
-  points = sites.map(site => "{site.row.cut(',').0},10,,0,1\n").join("")
-  layers = sites.map(site => "{site.row}\n").join("")
-  with_tool(() => {
-    write_file("p.csv", "point,slope_deg,aspect_deg,shade,drift\n{points}")
-    write_file("l.csv", "point,kind,formed,thickness_cm,density_kg_m3\n{layers}")
-    write_file("w.csv", august_weather)
-    write_file("log.csv", "date,point,walked,cover_cm\n{log}")
-    expect run_command("p.csv l.csv w.csv {options}") == expected
-  })
+fn august_at(sites: [Site]) -> Files {
+  Files.of_rows(
+    points: sites.map(site => "{site.row.cut(',').0},10,,0,1\n").join(""),
+    layers: sites.map(site => "{site.row}\n").join(""),
+    weather: august_weather,
+  )
 }
 
 test "a booked day's points are chosen within --points-per-visit" with scenarios {
@@ -1015,11 +999,10 @@ test "a booked day's points are chosen within --points-per-visit" with scenarios
     Rim     ##########
 
     """
-  expect_in_august(
-    [:tongue, :hollow, :rim],
-    "--visits 1 --booked 2027-08-04 --points-per-visit 2",
-    CommandResult { stdout },
-  )
+  with_files(august_at([:tongue, :hollow, :rim]), () => {
+    expect run_with("--booked 2027-08-04 --points-per-visit 2", visits: 1)
+      == CommandResult { stdout }
+  })
 }
 
 test "another visit goes before a booked one" with scenarios {
@@ -1058,8 +1041,8 @@ test "another visit goes before a booked one" with scenarios {
     Rim     ###W####W#
 
     """
-  expect_in_august([:tongue, :hollow, :rim], "--visits 2 --booked 2027-08-09", CommandResult {
-    stdout,
+  with_files(august_at([:tongue, :hollow, :rim]), () => {
+    expect run_with("--booked 2027-08-09", visits: 2) == CommandResult { stdout }
   })
 }
 
@@ -1088,11 +1071,10 @@ test "--csv shows booked days as any other walks" with scenarios {
     Hollow,2027-08-10,old ice,old ice,yes,0.0,2200 BC,
 
     """
-  expect_in_august(
-    [:tongue, :hollow],
-    "--visits 2 --booked 2027-08-08 --booked 2027-08-03 --booked 2027-08-08 --csv",
-    CommandResult { stdout },
-  )
+  with_files(august_at([:tongue, :hollow]), () => {
+    expect run_with("--booked 2027-08-08 --booked 2027-08-03 --booked 2027-08-08 --csv", visits: 2)
+      == CommandResult { stdout }
+  })
 }
 
 test "a booked day in the log has passed, and a later one is still ahead" with scenarios {
@@ -1132,12 +1114,13 @@ test "a booked day in the log has passed, and a later one is still ahead" with s
     Rim     ########W#
 
     """
-  expect_in_august(
-    [:tongue, :hollow, :rim],
-    "--visits 2 --booked 2027-08-03 --booked 2027-08-09 --log log.csv",
-    CommandResult { stdout },
-    log: "2027-08-03,Tongue,yes,0\n2027-08-03,Hollow,yes,\n",
-  )
+  with_files(august_at([:tongue, :hollow, :rim]), () => {
+    expect run_with_log(
+      "2027-08-03,Tongue,yes,0\n2027-08-03,Hollow,yes,\n",
+      "--booked 2027-08-03 --booked 2027-08-09",
+      visits: 2,
+    ) == CommandResult { stdout }
+  })
 }
 
 test "a booked day before --survey-from has passed, and one on it hasn't" with scenarios {
@@ -1172,11 +1155,10 @@ test "a booked day before --survey-from has passed, and one on it hasn't" with s
     Rim     ##W######W
 
     """
-  expect_in_august(
-    [:hollow, :rim],
-    "--visits 2 --booked 2027-08-02 --booked 2027-08-03 --survey-from 2027-08-03",
-    CommandResult { stdout },
-  )
+  with_files(august_at([:hollow, :rim]), () => {
+    expect run_with("--booked 2027-08-02 --booked 2027-08-03 --survey-from 2027-08-03", visits: 2)
+      == CommandResult { stdout }
+  })
 }
 
 test "a booked day is listed though an earlier visit leaves it nothing" with scenarios {
@@ -1206,7 +1188,9 @@ test "a booked day is listed though an earlier visit leaves it nothing" with sce
     Ridge  #W________
 
     """
-  expect_in_august([:ridge], "--visits 2 --booked 2027-08-09", CommandResult { stdout })
+  with_files(august_at([:ridge]), () => {
+    expect run_with("--booked 2027-08-09", visits: 2) == CommandResult { stdout }
+  })
 }
 
 test "a plan of one booked day may save nothing" with scenarios {
@@ -1238,60 +1222,40 @@ test "a plan of one booked day may save nothing" with scenarios {
     Ridge  ##_X______
 
     """
-  expect_in_august(
-    [:ridge],
-    "--visits 2 --booked 2027-08-07 --log log.csv",
-    CommandResult { stdout },
-    log: "2027-08-04,Ridge,yes,0\n",
-  )
+  with_files(august_at([:ridge]), () => {
+    expect run_with_log("2027-08-04,Ridge,yes,0\n", "--booked 2027-08-07", visits: 2)
+      == CommandResult { stdout }
+  })
 }
 
 test "a booked day after the last predicted one is refused" with scenarios {
-  expect_in_august(
-    [:tongue, :hollow, :rim],
-    "--visits 2 --booked 2027-08-04 --booked 2027-08-11",
-    failure(1, "--booked has 2027-08-11, but the predicted days are 2027-08-01 to 2027-08-10"),
-  )
-}
-
-// The cases that the owner gave with five faults.
-fn with_two_points(scene: fn()) {
-  with_tool(() => {
-    write_file("p.csv", "point,slope_deg,aspect_deg,shade,drift\nTongue,10,,0,1\nHollow,5,,0.5,1\n")
-    write_file(
-      "l.csv",
-      """
-        point,kind,formed,thickness_cm,density_kg_m3
-        Tongue,ice,1300 BC,200,
-        Hollow,snow,2027,12,
-        Hollow,ice,400,150,
-
-        """,
-    )
-    write_file(
-      "w.csv",
-      """
-        date,temp_c,precip_mm,sunshine_h
-        2027-08-01,6,0,8
-        2027-08-02,7,0,10
-        2027-08-03,5,0,4
-        2027-08-04,8,0,9
-        2027-08-05,6,0,6
-        2027-08-06,4,0,3
-        2027-08-07,-2,6,0
-
-        """,
-    )
-    scene()
+  with_files(august_at([:tongue, :hollow, :rim]), () => {
+    expect run_with("--booked 2027-08-04 --booked 2027-08-11", visits: 2)
+      == failure(1, "--booked has 2027-08-11, but the predicted days are 2027-08-01 to 2027-08-10")
   })
 }
+
+const two_points = Files.of_rows(
+  points: "Tongue,10,,0,1\nHollow,5,,0.5,1\n",
+  layers: "Tongue,ice,1300 BC,200,\nHollow,snow,2027,12,\nHollow,ice,400,150,\n",
+  weather: """
+    2027-08-01,6,0,8
+    2027-08-02,7,0,10
+    2027-08-03,5,0,4
+    2027-08-04,8,0,9
+    2027-08-05,6,0,6
+    2027-08-06,4,0,3
+    2027-08-07,-2,6,0
+
+    """,
+)
 
 test "a log with its depths under another heading is refused" with scenarios {
   (log, heading) = each(
     ("date,point,walked,depth_cm\n2027-08-02,Tongue,yes,300\n", "depth_cm"),
     ("date;point;walked;notes;Snow (CM)\n2027-08-02;Tongue;yes;drifted over;300\n", "Snow (CM)"),
   )
-  with_two_points(() => {
+  with_files(two_points, () => {
     write_file("log.csv", log)
     expect run_with("--log log.csv") == failure(
       1,
@@ -1333,14 +1297,14 @@ test "a log with cover_cm may have other depths too" with scenarios {
     Hollow  .+###W.
 
     """
-  with_two_points(() => {
+  with_files(two_points, () => {
     write_file("log.csv", "date,point,walked,cover_cm,find_depth_cm\n2027-08-02,Tongue,yes,300,2\n")
     expect run_with("--log log.csv") == CommandResult { stdout }
   })
 }
 
 test "a second log is refused" with scenarios {
-  with_two_points(() => {
+  with_files(two_points, () => {
     write_file("trip1.csv", "date,point,walked\n2027-08-01,Tongue,yes\n")
     write_file("trip2.csv", "date,point,walked\n2027-08-03,Tongue,yes\n")
     expect run_with("--log trip2.csv --log trip1.csv")
@@ -1350,7 +1314,7 @@ test "a second log is refused" with scenarios {
 }
 
 test "of the options in --help that take a value, only --booked may be repeated" with scenarios {
-  with_tool(() => {
+  with_files(week, () => {
     write_file("log.csv", "date,point,walked\n")
     lines = run_command("--help").stdout.lines().filter(line => line.starts_with("  --"))
     expect lines.size >= 12
@@ -1382,25 +1346,20 @@ test "of the options in --help that take a value, only --booked may be repeated"
   })
 }
 
-fn expect_on_thin_ice(options: Str, stdout: Str) {
-  expect_output(
-    "--visits 5 --points-per-visit 1 {options}",
-    points: "A,10,180,0.5,2\nB,0,180,0.5,0.5\n",
-    layers: "A,ice,400,5,\nB,firn,2024,3,\nB,ice,400,5,\n",
-    weather: """
-      2027-08-01,3,0,4
-      2027-08-02,5,0,4
-      2027-08-03,-1,5,8
-      2027-08-04,-3,0,12
-      2027-08-05,3,5,0
-      2027-08-06,9,0,4
-      2027-08-07,5,5,4
+const thin_ice = Files.of_rows(
+  points: "A,10,180,0.5,2\nB,0,180,0.5,0.5\n",
+  layers: "A,ice,400,5,\nB,firn,2024,3,\nB,ice,400,5,\n",
+  weather: """
+    2027-08-01,3,0,4
+    2027-08-02,5,0,4
+    2027-08-03,-1,5,8
+    2027-08-04,-3,0,12
+    2027-08-05,3,5,0
+    2027-08-06,9,0,4
+    2027-08-07,5,5,4
 
-      """,
-    log: "",
-    stdout: stdout,
-  )
-}
+    """,
+)
 
 test "a spare visit goes to finds that lie bare on a free day" with scenarios {
   stdout = """
@@ -1440,7 +1399,9 @@ test "a spare visit goes to finds that lie bare on a free day" with scenarios {
     B  +W..+_W
 
     """
-  expect_on_thin_ice("", stdout)
+  with_files(thin_ice, () => {
+    expect run_with("--points-per-visit 1", visits: 5) == CommandResult { stdout }
+  })
 }
 
 test "a spare visit is used beside a booked day too" with scenarios {
@@ -1484,13 +1445,15 @@ test "a spare visit is used beside a booked day too" with scenarios {
     B  +W..+_W
 
     """
-  expect_on_thin_ice("--booked 2027-08-03", stdout)
+  with_files(thin_ice, () => {
+    expect run_with("--points-per-visit 1 --booked 2027-08-03", visits: 5)
+      == CommandResult { stdout }
+  })
 }
 
 test "booking the plan's own days, or some of them, keeps its points" with scenarios {
   (last, mark) = each(("--booked 2027-08-05", ", booked"), ("", ""))
-  expect_output(
-    "--visits 3 --points-per-visit 1 --booked 2027-08-02 --booked 2027-08-04 {last}",
+  files = Files.of_rows(
     points: "A,0,,0,1\nB,0,,0,1\nC,0,,0,1\n",
     layers: "A,ice,400,5,\nB,ice,400,100,\nC,snow,2027,20,\nC,ice,400,20,\n",
     weather: """
@@ -1501,41 +1464,46 @@ test "booking the plan's own days, or some of them, keeps its points" with scena
       2027-08-05,3,0,0
 
       """,
-    log: "",
-    stdout: """
-      3 points, from 2027-08-01 to 2027-08-05. Old ice is at least 10 years old.
-
-      SURVEY PLAN
-      3 of 3 visits, saving about 89.8% of the finds that emerge.
-
-      Visit 1: Mon 2027-08-02 (1 °C, 0 mm, 0 h of sun), booked
-      Order  Point  Surface  Oldest ice so far  Finds
-          1  A      ground   AD 400             23.7%
-
-      Visit 2: Wed 2027-08-04 (9 °C, 0 mm, 8 h of sun), booked
-      Order  Point  Surface  Oldest ice so far  Finds
-          1  B      old ice  AD 400             40.3%
-
-      Visit 3: Thu 2027-08-05 (3 °C, 0 mm, 0 h of sun){mark}
-      Order  Point  Surface  Oldest ice so far  Finds
-          1  C      old ice  AD 400             25.8%
-
-      WHEN OLDER ICE IS EXPOSED
-      Point  Exposed     Ice from
-      A      2027-08-01  AD 400
-      B      2027-08-01  AD 400
-      C      2027-08-04  AD 400
-
-      CALENDAR
-      W walk it   # old ice all day   + old ice for part of the day
-      . snow      : firn              - young ice   _ ground
-
-         August 2027
-         1   5
-      A  #W___
-      B  ###W#
-      C  ...+W
-
-      """,
   )
+  stdout = """
+    3 points, from 2027-08-01 to 2027-08-05. Old ice is at least 10 years old.
+
+    SURVEY PLAN
+    3 of 3 visits, saving about 89.8% of the finds that emerge.
+
+    Visit 1: Mon 2027-08-02 (1 °C, 0 mm, 0 h of sun), booked
+    Order  Point  Surface  Oldest ice so far  Finds
+        1  A      ground   AD 400             23.7%
+
+    Visit 2: Wed 2027-08-04 (9 °C, 0 mm, 8 h of sun), booked
+    Order  Point  Surface  Oldest ice so far  Finds
+        1  B      old ice  AD 400             40.3%
+
+    Visit 3: Thu 2027-08-05 (3 °C, 0 mm, 0 h of sun){mark}
+    Order  Point  Surface  Oldest ice so far  Finds
+        1  C      old ice  AD 400             25.8%
+
+    WHEN OLDER ICE IS EXPOSED
+    Point  Exposed     Ice from
+    A      2027-08-01  AD 400
+    B      2027-08-01  AD 400
+    C      2027-08-04  AD 400
+
+    CALENDAR
+    W walk it   # old ice all day   + old ice for part of the day
+    . snow      : firn              - young ice   _ ground
+
+       August 2027
+       1   5
+    A  #W___
+    B  ###W#
+    C  ...+W
+
+    """
+  with_files(files, () => {
+    expect run_with(
+      "--points-per-visit 1 --booked 2027-08-02 --booked 2027-08-04 {last}",
+      visits: 3,
+    ) == CommandResult { stdout }
+  })
 }
