@@ -1,13 +1,13 @@
 // These tests run the real main on a simulated machine.
 import server/scenarios { CommandResult, run_command, start_command, write_file }
-import ./printed { Walk }
-import ./samples { Sky }
+import ./end_to_end/seasons { EarlyDay, Season }
+import ./printed
 
 // The text of the three files that every run needs.
-data Files { points: Text, layers: Text, weather: Text }
+pub data Files { points: Text, layers: Text, weather: Text }
 
 // Puts the usual header, with the optional columns, above each file's rows.
-fn Files.of_rows(points: Str, layers: Str, weather: Str) -> Files {
+pub fn Files.of_rows(points: Str, layers: Str, weather: Str) -> Files {
   Files {
     points: "point,slope_deg,aspect_deg,shade,drift\n{points}",
     layers: "point,kind,formed,thickness_cm,density_kg_m3\n{layers}",
@@ -16,7 +16,7 @@ fn Files.of_rows(points: Str, layers: Str, weather: Str) -> Files {
 }
 
 // Runs the scene on a machine that has the files as p.csv, l.csv and w.csv.
-fn with_files(given: Files, scene: fn()) {
+pub fn with_files(given: Files, scene: fn()) {
   files: [(Str, [u8]); 3] = [
     ("p.csv", given.points),
     ("l.csv", given.layers),
@@ -26,7 +26,7 @@ fn with_files(given: Files, scene: fn()) {
 }
 
 // A week with a snowfall in the middle. test/week.txt and test/week.csv have its answers.
-const week = Files.of_rows(
+pub const week = Files.of_rows(
   points: """
     Tunga,15,90,0,1
     Søkket,10,,0.5,2
@@ -56,39 +56,17 @@ const week = Files.of_rows(
     """,
 )
 
-fn run_with(options: Str, visits: Int = 2) -> CommandResult {
+pub fn run_with(options: Str, visits: Int = 2) -> CommandResult {
   run_command("p.csv l.csv w.csv --visits={visits} {options}")
 }
 
-fn failure(exit_code: u8, message: Str) -> CommandResult {
+pub fn failure(exit_code: u8, message: Str) -> CommandResult {
   CommandResult { exit_code, stderr: "icepatch: {message}\n" }
 }
 
-const whole_report: Str = embed "../test/week.txt"
+pub const whole_report: Str = embed "../test/week.txt"
 
-test "a week's report" with scenarios {
-  with_files(week, () => {
-    expect run_with("") == CommandResult { stdout: whole_report }
-  })
-}
-
-const whole_sheet: Str = embed "../test/week.csv"
-
-test "the same week as CSV" with scenarios {
-  with_files(week, () => {
-    expect run_with("--csv") == CommandResult { stdout: whole_sheet }
-  })
-}
-
-test "a point's name can't run as a formula, or garble the report" with scenarios {
-  points = week.points.replace("Fonna", "=1+1").replace("Tunga", "\u{1b}[2J")
-  layers = week.layers.replace("Fonna", "=1+1").replace("Tunga", "\u{1b}[2J")
-  with_files(Files { ..week, points, layers }, () => {
-    expect run_with("--csv").stdout.contains("'=1+1")
-    expect run_with("") is CommandResult { exit_code: 0, stdout, .. }
-      and not stdout.contains("\u{1b}")
-  })
-}
+pub const whole_sheet: Str = embed "../test/week.csv"
 
 test "a missing day is refused by date, and nothing is predicted" with scenarios {
   with_files(Files { ..week, weather: week.weather.replace("2027-08-02,-2,0,9\n", "") }, () => {
@@ -157,7 +135,7 @@ test "options reach the prediction" with scenarios {
   })
 }
 
-fn visit_dates(result: CommandResult) -> List<Text> {
+pub fn visit_dates(result: CommandResult) -> List<Text> {
   lines = result.stdout.lines().filter(line => line.starts_with("Visit "))
   lines.map(line => Text(line.words().get(3) else panic("a visit has a date")))
 }
@@ -193,13 +171,6 @@ test "the faster objects decay, the sooner the visit" with scenarios {
   })
 }
 
-test "an empty plan says why" with scenarios {
-  with_files(week, () => {
-    expect run_with("", 0).stdout.contains("No visit is proposed: the allowance is 0.\n")
-    expect run_with("--min-age 9000").stdout.contains("No visit is proposed: no point with finds")
-  })
-}
-
 test "the ends of every range can be run" with scenarios {
   thickness = each("0.01", "500000")
   option = each("--melt-factor 100 --half-life 0.1", "--melt-factor 1e-300 --half-life 36500")
@@ -224,174 +195,7 @@ test "the ends of every range can be run" with scenarios {
   })
 }
 
-const example_points: Str = embed "../example/points.csv"
-const example_layers: Str = embed "../example/layers.csv"
-const example_weather: Str = embed "../example/weather.csv"
-const example_log: Str = embed "../example/log.csv"
-
-test "the README's example" with scenarios {
-  files = Files { points: example_points, layers: example_layers, weather: example_weather }
-  with_files(files, () => {
-    expect visit_dates(run_with("--points-per-visit 3", 3))
-      == ["2027-07-29", "2027-08-29", "2027-09-18"]
-    expect run_with("--points-per-visit 3 --booked 2027-08-20", 3).stdout.contains("""
-      Visit 2: Fri 2027-08-20 (3.7 °C, 0 mm, 8.6 h of sun), booked
-      Order  Point   Surface  Oldest ice so far  Finds
-          1  Ryggen  ground   AD 1850             0.1%
-      """)
-
-    write_file("log.csv", example_log)
-    result = run_with("--points-per-visit 3 --log log.csv", 3)
-    expect visit_dates(result) == ["2027-08-29", "2027-09-18"]
-    expect result.stdout.contains("2 of 2 remaining visits, saving about 30.4% of the finds")
-  })
-}
-
-test "a reader that goes away ends the tool with 141" with scenarios {
-  with_files(week, () => {
-    process = start_command("p.csv l.csv w.csv --visits 2")
-    process.close_output()
-    expect process.wait_for_exit(1m) == 141
-  })
-}
-
-// Long spells carry a season across months and years, and leave months out of the calendar.
-table Spell | days: Int {
-  day       | 1
-  few_days  | 3
-  weeks     | 40
-}
-
-table Opening | date: Date {
-  summer      | Date { year: 2027, month: 7, day: 29 }
-  new_year    | Date { year: 2027, month: 12, day: 30 }
-  leap_day    | Date { year: 2028, month: 2, day: 27 }
-}
-
-type Allowance = Int where 0 <= it <= 5
-type Reach = Int where 1 <= it <= 4
-
-data Season {
-  opening: Opening,
-  spells: [(Sky, Spell); 6],
-  visits: Allowance,
-  points_per_visit: Reach,
-  closed_days: Allowance,
-}
-
-fn Season.skies(self) -> List<Sky> {
-  @spells.flat_map(((sky, spell)) => List.filled(spell.days, sky))
-}
-
-fn Season.date(self, day: Int) -> Date {
-  @opening.date.plus_days(day) else panic("tests stay in the calendar")
-}
-
-fn Season.weather_csv(self) -> Text {
-  var text = "date,temp_c,precip_mm,sunshine_h\n"
-  for at, sky in @skies() { text.add("{@date(at)},{sky.temp_c},{sky.precip_mm},3\n") }
-  text
-}
-
-// The wind keeps C clear of snow, and D has firn between its ice layers.
-const mixed_points = "point,slope_deg,shade,drift\nA,5,0,1\nB,10,0.5,2\nC,25,0,0\nD,40,1,1\n"
-
-const mixed_layers = """
-  point,kind,formed,thickness_cm
-  A,ice,1650,900
-  B,snow,2027,9
-  B,ice,4000 BC,900
-  C,ice,300,12
-  D,ice,2022,2
-  D,ice,1650,4
-  D,firn,1600,9
-  D,ice,900,900
-
-  """
-
-fn Season.files(self) -> Files {
-  Files { points: mixed_points, layers: mixed_layers, weather: @weather_csv() }
-}
-
-// Predicts and plans the season without going through main.
-fn Season.forecasts(self) -> List<Forecast> {
-  season = weather.parse(@weather_csv())
-  points = patch.parse_layers(mixed_layers, patch.parse_terrain(mixed_points), @date(0))
-  climate = Climate(61.6, 1.0)
-  points.map(point => forecast.run(point, Map(), season, climate, 10))
-}
-
-fn Season.walks(self, forecasts: [Forecast]) -> List<Walk> {
-  limits = Limits {
-    visits: @visits,
-    points_per_visit: @points_per_visit,
-    first_day: @closed_days,
-    half_life_days: 14.0,
-  }
-
-  var walks = List<Walk>()
-  for visit in survey.plan(forecasts, limits) {
-    for at, stop in visit.stops {
-      walks.push(Walk { date: @date(visit.day), order: at + 1, point: forecasts[stop.point].name })
-    }
-  }
-
-  walks
-}
-
-// What the calendar's legend promises for a row of --csv. Finds mean that old ice was uncovered.
-fn symbol_for(entry: printed.Entry, finds: F64) -> Char {
-  if entry.walk_order is not none { return 'W' }
-  if entry.morning == "old ice" or entry.evening == "old ice" or finds > 0.0 {
-    return if entry.is_bare { '#' } else { '+' }
-  }
-
-  match entry.morning {
-    "snow" => '.'
-    "firn" => ':'
-    "young ice" => '-'
-    else => '_'
-  }
-}
-
-test "the report, the calendar and --csv all show the plan's walks" (season: Season)
-    with scenarios {
-  with_files(season.files(), () => {
-    options =
-      "--points-per-visit {season.points_per_visit} --survey-from {season.date(season.closed_days)}"
-    text = run_with(options, season.visits).stdout
-    sheet = run_with("{options} --csv", season.visits).stdout
-
-    forecasts = season.forecasts()
-    walks = season.walks(forecasts)
-    expect printed.walks_in_plan(text) == walks
-    expect printed.walks_in_sheet(sheet) == walks
-
-    // A month is drawn whole or not at all, and never left out if it has a walk or old ice.
-    entries = printed.entries_in(sheet)
-    finds = forecasts.flat_map(predicted => predicted.days.map(day => day.finds))
-    symbols = List.filled_by(entries.size, at => (entries[at], symbol_for(entries[at], finds[at])))
-    months = Set.of(
-      symbols
-        .filter(((_, symbol)) => symbol is 'W' | '#' | '+')
-        .map(((entry, _)) => entry.date.year_month())
-    )
-    drawn = symbols.filter(((entry, _)) => months.has(entry.date.year_month()))
-    expect printed.calendar_in(text)
-      == Map.of(drawn, ((entry, symbol)) => ((entry.point, entry.date), symbol))
-
-    // Judged by the weather alone, snow lies on a point from its fall until it's above freezing.
-    skies = season.skies()
-    expect entries.size == 4 * skies.size
-    for walk in walks.filter(walk => walk.point != "C") {
-      day = time.days_between(season.date(0), walk.date)
-      expect skies[day] is not :snow | :sleet
-      expect skies[..day].last_where(sky => sky != :frost) != :snow
-    }
-  })
-}
-
-fn run_with_log(rows: Str, options: Str = "", visits: Int = 2) -> CommandResult {
+pub fn run_with_log(rows: Str, options: Str = "", visits: Int = 2) -> CommandResult {
   write_file("log.csv", "date,point,walked,cover_cm\n{rows}")
   run_with("--log log.csv {options}", visits)
 }
@@ -482,8 +286,6 @@ table Stake | cell: Str {
 }
 
 type Position = Int where 0 <= it <= 3
-type EarlyDay = Int where 0 <= it <= 5
-
 data Note { day: EarlyDay, point: Position, is_walked: Bool, stake: Stake }
 
 test "with any log, the outputs agree with it and keep the team's rules" (
