@@ -1,5 +1,5 @@
 // The command with --booked.
-import server/scenarios { CommandResult, run_command }
+import server/scenarios { CommandResult, run_command, write_file }
 import ../main { Files, failure, run_with, run_with_log, visit_dates, week, with_files }
 import ../printed
 import ./seasons { EarlyDay, Season }
@@ -91,6 +91,34 @@ test "more booked days than the allowance has left are refused" with scenarios {
       == failure(1, "{message} 0 visits left")
     expect run_with_log(rows, ahead, 3) == failure(1, "{message} 1 visit left")
     expect run_with_log(rows, ahead, 4).exit_code == 0
+  })
+}
+
+test "a refusal of too many bookings leaves out those that have passed" with scenarios {
+  files = Files.of_rows(
+    points: "Tongue,10,,0,1\n",
+    layers: "Tongue,ice,1300 BC,200,\n",
+    weather: """
+      2027-08-01,6,0,8
+      2027-08-02,7,0,9
+      2027-08-03,8,0,10
+      2027-08-04,6,0,6
+      2027-08-05,5,0,4
+      2027-08-06,6,0,7
+      2027-08-07,4,0,3
+
+      """,
+  )
+  with_files(files, () => {
+    write_file("log.csv", "date,point,walked\n2027-08-02,Tongue,yes\n")
+    expect run_with(
+      "--log log.csv --booked 2027-08-06 --booked 2027-08-02 --booked 2027-08-04",
+      visits: 2,
+    )
+      == failure(
+        1,
+        "--booked has 2027-08-04, 2027-08-06 still ahead, but the allowance has 1 visit left",
+      )
   })
 }
 

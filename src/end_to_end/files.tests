@@ -22,6 +22,49 @@ test "a missing day is refused by date, and nothing is predicted" with scenarios
   })
 }
 
+test "days that are left out and days that lack a value are named together" with scenarios {
+  files = Files.of_rows(
+    points: "Tongue,10,,0,1\n",
+    layers: "Tongue,ice,1300 BC,200,\n",
+    weather: """
+      2027-08-01,6,0,8
+      2027-08-03,8,0,10
+      2027-08-05,NA,0,4
+      2027-08-06,6,0,7
+      2027-08-07,4,0,3
+
+      """,
+  )
+  with_files(files, () => {
+    expect run_with("", visits: 1)
+      == failure(1, "w.csv: the weather is missing for 2027-08-02, 2027-08-04 to 2027-08-05")
+  })
+}
+
+test "layers that are listed from the bottom up are refused" with scenarios {
+  files = Files.of_rows(
+    points: "Tongue,10,,0,1\n",
+    layers: "Tongue,ice,1300 BC,50,\nTongue,ice,1650,200,\n",
+    weather: """
+      2027-08-01,6,0,8
+      2027-08-02,7,0,9
+      2027-08-03,8,0,10
+      2027-08-04,6,0,6
+      2027-08-05,5,0,4
+      2027-08-06,6,0,7
+      2027-08-07,4,0,3
+
+      """,
+  )
+  with_files(files, () => {
+    expect run_with("", visits: 1) == failure(
+      1,
+      "l.csv: line 2: the layer from 1300 BC is older than the one below it"
+        + " (list layers from the surface down)",
+    )
+  })
+}
+
 test "twelve metres of snow aren't taken for a centimetre" with scenarios {
   (separator, depth) = each((";", "1.200"), ("\t", "1,200"))
   layers = week.layers.replace(",", separator).replace("150", depth)

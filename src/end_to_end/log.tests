@@ -86,6 +86,28 @@ test "a log with its depths under another heading is refused" with scenarios {
   })
 }
 
+test "a heading that begins with cover is refused before one that says depth" with scenarios {
+  files = Files.of_rows(
+    points: "Tongue,10,,0,1\n",
+    layers: "Tongue,ice,1300 BC,200,\n",
+    weather: """
+      2027-08-01,6,0,8
+      2027-08-02,7,0,9
+      2027-08-03,8,0,10
+      2027-08-04,6,0,6
+      2027-08-05,5,0,4
+      2027-08-06,6,0,7
+      2027-08-07,4,0,3
+
+      """,
+  )
+  with_files(files, () => {
+    write_file("log.csv", "date,point,walked,Depth,Cover (cm)\n2027-08-02,Tongue,yes,2,30\n")
+    expect run_with("--log log.csv", visits: 2)
+      == failure(1, "log.csv: the column cover (cm) has to be named cover_cm")
+  })
+}
+
 test "a log with cover_cm may have other depths too" with scenarios {
   stdout = """
     2 points, from 2027-08-01 to 2027-08-07. Old ice is at least 10 years old.

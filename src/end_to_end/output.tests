@@ -39,6 +39,29 @@ test "an empty plan says why" with scenarios {
   })
 }
 
+test "a season in which no old ice comes out has no plan and no calendar" with scenarios {
+  files = Files.of_rows(
+    points: "Lee,10,,0,1\n",
+    layers: "Lee,snow,2027,90,\nLee,ice,400,100,\n",
+    weather: "2027-08-01,6,0,8\n2027-08-02,4,0,3\n2027-08-03,1,9,0\n",
+  )
+  stdout = """
+    1 point, from 2027-08-01 to 2027-08-03. Old ice is at least 10 years old.
+
+    SURVEY PLAN
+    No visit is proposed: no point with finds is bare for a whole day that's open to survey.
+
+    WHEN OLDER ICE IS EXPOSED
+    Point  Exposed  Ice from
+    Lee    never    (at least 76.8 cm covers it)
+
+    CALENDAR
+    No old ice comes to the surface.
+
+    """
+  with_files(files, () => { expect run_with("", visits: 1) == CommandResult { stdout } })
+}
+
 test "a reader that goes away ends the tool with 141" with scenarios {
   with_files(week, () => {
     process = start_command("p.csv l.csv w.csv --visits 2")

@@ -33,6 +33,52 @@ test "the faster objects decay, the sooner the visit" with scenarios {
   })
 }
 
+test "of points that tie, those listed first are walked" with scenarios {
+  files = Files.of_rows(
+    points: "West,10,,0,1\nEast,10,,0,1\nMiddle,10,,0,1\n",
+    layers: "West,ice,1300 BC,200,\nEast,ice,1300 BC,200,\nMiddle,ice,1300 BC,200,\n",
+    weather: """
+      2027-08-01,6,0,8
+      2027-08-02,8,0,10
+      2027-08-03,7,0,9
+      2027-08-04,-3,0,5
+      2027-08-05,-2,0,4
+
+      """,
+  )
+  stdout = """
+    3 points, from 2027-08-01 to 2027-08-05. Old ice is at least 10 years old.
+
+    SURVEY PLAN
+    1 of 1 visit, saving about 62.4% of the finds that emerge.
+
+    Visit 1: Tue 2027-08-03 (7 °C, 0 mm, 9 h of sun)
+    Order  Point  Surface  Oldest ice so far  Finds
+        1  West   old ice  1300 BC            31.2%
+        2  East   old ice  1300 BC            31.2%
+
+    WHEN OLDER ICE IS EXPOSED
+    Point   Exposed     Ice from
+    West    2027-08-01  1300 BC
+    East    2027-08-01  1300 BC
+    Middle  2027-08-01  1300 BC
+
+    CALENDAR
+    W walk it   # old ice all day   + old ice for part of the day
+    . snow      : firn              - young ice   _ ground
+
+            August 2027
+            1   5
+    West    ##W##
+    East    ##W##
+    Middle  #####
+
+    """
+  with_files(files, () => {
+    expect run_with("--points-per-visit 2", visits: 1) == CommandResult { stdout }
+  })
+}
+
 const thin_ice = Files.of_rows(
   points: "A,10,180,0.5,2\nB,0,180,0.5,0.5\n",
   layers: "A,ice,400,5,\nB,firn,2024,3,\nB,ice,400,5,\n",
