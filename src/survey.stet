@@ -5,7 +5,7 @@
 // log have left.
 import ./forecast { Forecast }
 
-part proofs/survey
+part survey/terms, proofs/survey
 
 // Days are positions in the weather, and points are positions in the forecasts.
 pub data Limits {
@@ -21,12 +21,6 @@ pub data Limits {
 pub fn Limits.visits_left(self) -> Size { max(@visits - @visits_made, 0) }
 
 pub fn Limits.is_booked(self, day: Size) -> Bool { @booked_days.has(day) }
-
-pub spec fn Limits.has_room_for_bookings(self) -> Bool {
-  @booked_days.size <= @visits_left()
-    and @booked_days.all_distinct(day => day)
-    and every day in @booked_days { day >= @first_day }
-}
 
 // A move has to gain more than rounding usually could, so that two equal days don't swap.
 const worth_moving = 1.0001
@@ -47,132 +41,10 @@ pub fn emerged_finds(forecasts: [Forecast]) -> F64 {
   forecasts.sum(forecast => forecast.days.sum(day => day.finds))
 }
 
-pub spec fn is_snow_free(forecasts: [Forecast], point: Int, day: Int) -> Bool {
-  0 <= point < forecasts.size
-    and 0 <= day < forecasts[point].days.size
-    and forecasts[point].days[day].snowfall == 0
-    and forecasts[point].days[day].morning is :old_ice | :ground
-    and forecasts[point].days[day].evening is :old_ice | :ground
-}
-
-pub spec fn is_allowed(visit: Visit, forecasts: [Forecast], limits: Limits) -> Bool {
-  visit.day >= limits.first_day
-    and visit.stops.size <= limits.points_per_visit
-    and visit.stops.all_distinct(stop => stop.point)
-    and every stop in visit.stops { is_snow_free(forecasts, stop.point, visit.day) }
-}
-
-spec fn are_on_separate_days(visits: [Visit]) -> Bool { visits.all_distinct(visit => visit.day) }
-
-pub spec fn has_visit_on(visits: [Visit], day: Int) -> Bool {
-  any visit in visits { visit.day == day }
-}
-
-pub spec fn walks_nothing(visits: [Visit]) -> Bool {
-  every visit in visits { visit.stops.is_empty() }
-}
-
-// Whether finds come out at that point on a day when it can be searched.
-pub spec fn is_worth_walking(forecasts: [Forecast], point: Int, day: Int) -> Bool {
-  is_snow_free(forecasts, point, day) and forecasts[point].days[day].finds > 0.0
-}
-
-// Whether no point is worth walking on a booked day, nor on another if there's a visit to spare.
-pub spec fn has_nothing_in_reach(forecasts: [Forecast], limits: Limits) -> Bool {
-  limits.points_per_visit == 0 or every point, forecast in forecasts {
-    every day in limits.first_day..forecast.days.size {
-      if limits.is_booked(day) or limits.visits > limits.visits_made + limits.booked_days.size {
-        not is_worth_walking(forecasts, point, day)
-      }
-    }
-  }
-}
-
-pub spec fn cover_the_same_days(forecasts: [Forecast]) -> Bool {
-  every forecast in forecasts { forecast.days.size == forecasts[0].days.size }
-}
-
-// Whether the log has a walk on that day, with no cover in the evening.
-pub spec fn was_picked_up(forecast: Forecast, day: Int) -> Bool {
-  0 <= day < forecast.days.size
-    and forecast.days[day].was_walked
-    and forecast.days[day].evening is :old_ice | :ground
-}
-
-// All that has emerged by that day since the team last picked the point's finds up.
-pub spec fn new_finds(forecast: Forecast, day: Int) -> F64 {
-  claim result >= 0.0
-
-  if day < 0 or day >= forecast.days.size { return 0.0 }
-  earlier = if was_picked_up(forecast, day - 1) { 0.0 } else { new_finds(forecast, day - 1) }
-  earlier + forecast.days[day].finds
-}
-
-// Whether each walk is for some finds, and for none that were picked up on an earlier day.
-pub spec fn counts_only_new_finds(visit: Visit, forecasts: [Forecast]) -> Bool {
-  every stop in visit.stops {
-    stop.point < forecasts.size and 0.0 < stop.finds <= new_finds(forecasts[stop.point], visit.day)
-  }
-}
-
 // The share of finds that lasts from one day to the next.
 pub type Survival = F64 where 0.0 < it <= 1.0
 
 pub fn Limits.daily_survival(self) -> Survival { F64(0.5).pow(1.0 / @half_life_days) }
-
-pub spec fn is_planned(visits: [Visit], point: Int, day: Int) -> Bool {
-  any visit in visits {
-    visit.day == day and any stop in visit.stops { stop.point == point }
-  }
-}
-
-// What's lying at a point on that day, after the earlier walks in the log and in the plan.
-pub spec fn finds_left(
-  visits: [Visit],
-  forecasts: [Forecast],
-  survival: Survival,
-  point: Int,
-  day: Int,
-) -> F64 {
-  forecast = forecasts.get(point) else return 0.0
-  lying_on(forecast, walks_at(visits, point, forecast.days.size), survival, day)
-}
-
-// Whether another visit on that day would find nothing at any point that's free of snow.
-pub spec fn leaves_nothing_for(
-  visits: [Visit],
-  forecasts: [Forecast],
-  survival: Survival,
-  day: Int,
-) -> Bool {
-  every point in 0..forecasts.size {
-    if is_snow_free(forecasts, point, day) {
-      finds_left(visits, forecasts, survival, point, day) == 0.0
-    }
-  }
-}
-
-// Whether a visit is only left unused if no free day that's open to survey has anything for it.
-pub spec fn uses_the_allowance(
-  visits: [Visit],
-  forecasts: [Forecast],
-  limits: Limits,
-  survival: Survival,
-) -> Bool {
-  visits.size >= limits.visits_left()
-    or limits.points_per_visit == 0
-    or forecasts.is_empty()
-    or every day in limits.first_day..forecasts[0].days.size {
-      has_visit_on(visits, day) or leaves_nothing_for(visits, forecasts, survival, day)
-    }
-}
-
-pub spec fn shows_walks(walked: [List<Bool>], forecasts: [Forecast], visits: [Visit]) -> Bool {
-  walked.size == forecasts.size and every point, row in walked {
-    row.size == forecasts[point].days.size
-      and every day, is_walked in row { is_walked == is_planned(visits, point, day) }
-  }
-}
 
 // For each point, whether it's walked on each day.
 pub fn walked_days(forecasts: [Forecast], visits: [Visit]) -> List<List<Bool>> {
@@ -330,8 +202,6 @@ fn Ledger.saved_finds(self, forecasts: [Forecast]) -> F64 {
 // The most that a plan has saved so far. A search that only goes on while it beats this has to end,
 // however its amounts are rounded.
 type Record { bits: u64 = 0 }  // Floats from 0 up are in the same order as their bits.
-
-spec fn Record.room(self) -> Int { Int(u64.max_value()) - Int(@bits) }
 
 // Returns whether that's a new record.
 fn Record.raise(edit self, saved: F64) -> Bool {

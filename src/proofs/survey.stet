@@ -1,38 +1,11 @@
-// Why a plan isn't empty when there's something to pick up. The last visit to be placed had
-// finds lying at its first stop, and no later step can take them from it.
+// The survey's lemmas. Their terms are in survey/terms.stet.
+//
+// They show why a plan isn't empty when there's something to pick up. The last visit to be placed
+// had finds lying at its first stop, and no later step can take them from it.
 //
 // And why it uses the allowance. An added visit changes nothing on earlier days, and dropping the
 // walks that it leaves idle changes nothing at all.
 part of survey
-
-// What `lying_finds` works out for one day.
-spec fn lying_on(forecast: Forecast, is_walked: [Bool], survival: Survival, day: Int) -> F64 {
-  claim 0.0 <= result <= new_finds(forecast, day)
-  claim if 0 <= day < forecast.days.size and forecast.days[day].finds > 0.0 { result > 0.0 }
-
-  if day < 0 or day >= forecast.days.size { return 0.0 }
-  left = if is_walked.get(day - 1) == true or was_picked_up(forecast, day - 1) {
-    0.0
-  } else {
-    lying_on(forecast, is_walked, survival, day - 1)
-  }
-
-  left * survival + forecast.days[day].finds
-}
-
-// Whether the plan walks that point, by day.
-spec fn walks_at(visits: [Visit], point: Int, day_count: Int) -> [Bool] {
-  range_list(0, day_count).map(day => is_planned(visits, point, day))
-}
-
-// What's still lying there from the day before.
-spec fn left_for(forecast: Forecast, is_walked: [Bool], survival: Survival, day: Int) -> F64 {
-  if is_walked.get(day - 1) == true or was_picked_up(forecast, day - 1) {
-    0.0
-  } else {
-    lying_on(forecast, is_walked, survival, day - 1)
-  }
-}
 
 proof fn only_earlier_walks_matter(
   forecast: Forecast,
@@ -43,81 +16,6 @@ proof fn only_earlier_walks_matter(
 ) {
   require every past in 0..day { one.get(past) == other.get(past) }
   claim identical(lying_on(forecast, one, survival, day), lying_on(forecast, other, survival, day))
-}
-
-// Whether there's a gain only where finds are lying.
-spec fn are_gains(gains: [F64], forecast: Forecast, is_walked: [Bool], survival: Survival) -> Bool {
-  gains.size == forecast.days.size and every day, gain in gains {
-    if gain > 0.0 { lying_on(forecast, is_walked, survival, day) > 0.0 }
-  }
-}
-
-spec fn adds_finds(gains: [List<F64>], forecasts: [Forecast], point: Int, day: Int) -> Bool {
-  is_snow_free(forecasts, point, day)
-    and point < gains.size
-    and day < gains[point].size
-    and gains[point][day] > 0.0
-}
-
-spec fn Ledger.has_true_gains(self, forecasts: [Forecast]) -> Bool {
-  @gains.size == @walked.size == forecasts.size and every point, forecast in forecasts {
-    are_gains(@gains[point], forecast, @walked[point], @survival)
-  }
-}
-
-// Whether those stops on that day were set to `is_walked`, and nothing else has changed.
-spec fn is_marked(
-  before: [List<Bool>],
-  after: [List<Bool>],
-  day: Int,
-  stops: [Stop],
-  is_walked: Bool,
-) -> Bool {
-  after.size == before.size and every point, row in after {
-    row.size == before[point].size and every at, mark in row {
-      mark
-        == if at == day and any stop in stops { stop.point == point } {
-          is_walked
-        } else {
-          before[point][at]
-        }
-    }
-  }
-}
-
-spec fn saves_finds(walked: [List<Bool>], forecasts: [Forecast], survival: Survival) -> Bool {
-  any point, row in walked {
-    point < forecasts.size and any day, is_walked in row {
-      is_walked and lying_on(forecasts[point], row, survival, day) > 0.0
-    }
-  }
-}
-
-// Whether the ledger has just these visits, and any walks save something between them.
-spec fn Ledger.tracks(self, visits: [Visit], forecasts: [Forecast]) -> Bool {
-  shows_walks(@walked, forecasts, visits)
-    and @has_true_gains(forecasts)
-    and (walks_nothing(visits) or saves_finds(@walked, forecasts, @survival))
-}
-
-spec fn Ledger.offers_nothing(self, forecasts: [Forecast], day: Int) -> Bool {
-  @has_bare_point.get(day) != true
-    or every point in 0..forecasts.size { not adds_finds(@gains, forecasts, point, day) }
-}
-
-spec fn Ledger.offers_nothing_to(
-  self,
-  visits: [Visit],
-  forecasts: [Forecast],
-  limits: Limits,
-) -> Bool {
-  limits.points_per_visit == 0 or every visit in visits { @offers_nothing(forecasts, visit.day) }
-}
-
-spec fn keeps_booked_days(before: [Visit], after: [Visit], limits: Limits) -> Bool {
-  after.size == before.size and every at, visit in before {
-    if limits.is_booked(visit.day) { after[at].day == visit.day }
-  }
 }
 
 proof fn a_gainful_visit_saves_finds(
@@ -150,60 +48,6 @@ proof fn visits_decide_the_walks(
 ) {
   require shows_walks(one, forecasts, visits), shows_walks(other, forecasts, visits)
   claim one == other
-}
-
-spec fn keeps_limits(visits: [Visit], forecasts: [Forecast], limits: Limits) -> Bool {
-  visits.size <= limits.visits_left()
-    and are_on_separate_days(visits)
-    and (every visit in visits { is_allowed(visit, forecasts, limits) })
-    and every day in limits.booked_days { has_visit_on(visits, day) }
-}
-
-// Whether the visits are fit to be printed: in date order, and with no walk that saves nothing.
-spec fn is_proposal(
-  visits: [Visit],
-  forecasts: [Forecast],
-  limits: Limits,
-  survival: Survival,
-) -> Bool {
-  keeps_limits(visits, forecasts, limits)
-    and (every at in 1..visits.size { visits[at - 1].day < visits[at].day })
-    and every visit in visits {
-      (visit.stops.size > 0 or limits.is_booked(visit.day))
-        and counts_only_new_finds(visit, forecasts)
-        and every stop in visit.stops {
-          finds_left(visits, forecasts, survival, stop.point, visit.day) > 0.0
-        }
-    }
-}
-
-spec fn shows_finds_left(
-  lying: [List<F64>],
-  visits: [Visit],
-  forecasts: [Forecast],
-  survival: Survival,
-) -> Bool {
-  lying.size == forecasts.size and every point, row in lying {
-    row.size == forecasts[point].days.size and every day, finds in row {
-      identical(finds, finds_left(visits, forecasts, survival, point, day))
-    }
-  }
-}
-
-// Whether `after` has just those walks of `before` that save something.
-spec fn keeps_what_saves(
-  before: [Visit],
-  after: [Visit],
-  forecasts: [Forecast],
-  survival: Survival,
-) -> Bool {
-  every point, forecast in forecasts {
-    every day in 0..forecast.days.size {
-      is_planned(after, point, day)
-        == (is_planned(before, point, day)
-          and finds_left(before, forecasts, survival, point, day) > 0.0)
-    }
-  }
 }
 
 proof fn saving_is_having_a_walk(
