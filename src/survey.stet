@@ -3,9 +3,18 @@
 // Finds pile up at a point as its old ice melts, and decay as they lie there. Walking the point
 // saves what's lying there. The plan tries to save as much as it can of what the walks in the field
 // log have left.
+//
+// `plan` is the way in. The rest is in survey/, where each file calls only those listed after it:
+// - search.stet places and moves the visits. Its first comment gives the order of the steps.
+// - one_visit.stet chooses one visit's day and points, given the others.
+// - proposal.stet makes the chosen visits fit to be printed.
+// - ledger.stet works out what's lying at each point, and what another walk would add.
+// - limits.stet has what a plan has to keep to.
+//
+// Every `spec fn` is in survey/terms.stet, and every lemma is in proofs/survey.stet.
 import ./forecast { Forecast }
 
-part survey/limits, survey/search, survey/one_visit, survey/ledger, survey/proposal
+part survey/search, survey/one_visit, survey/proposal, survey/ledger, survey/limits
 part survey/terms, proofs/survey
 
 pub data Stop { point: Size, finds: F64 }
@@ -20,6 +29,7 @@ pub fn Visit.finds(self) -> F64 {
   @stops.sum(stop => stop.finds)
 }
 
+// What a plan saves, by the amounts that its stops give.
 pub fn saved_finds(visits: [Visit]) -> F64 {
   claim if every visit in visits {
     every stop in visit.stops { stop.finds > 0.0 }
@@ -53,11 +63,11 @@ pub fn plan(forecasts: [Forecast], limits: Limits) -> List<Visit> {
   claim uses_the_allowance(result, forecasts, limits, limits.daily_survival())
 
   survival = limits.daily_survival()
-  planned = arrange(forecasts, limits, survival)
+  planned = plan_around_bookings(forecasts, limits, survival)
   if limits.booked_days.is_empty() { return planned }
 
   // The team may have booked days from this plan, which a search around them can fall short of.
-  unbooked = arrange(forecasts, Limits { ..limits, booked_days: [] }, survival)
+  unbooked = plan_around_bookings(forecasts, Limits { ..limits, booked_days: [] }, survival)
   is_an_option = limits.booked_days.all(day => unbooked.any(visit => visit.day == day))
   if is_an_option and saved_finds(unbooked) > saved_finds(planned) { unbooked } else { planned }
 }

@@ -150,8 +150,9 @@ fn Ledger.put_back(edit self, visit: Visit, gains: [List<F64>]) {
   }
 }
 
-// What all the planned walks save between them.
-fn Ledger.saved_finds(self, forecasts: [Forecast]) -> F64 {
+// What all the planned walks save between them, worked out afresh from the forecasts. While visits
+// are being moved, their stops' amounts are out of date, so `saved_finds` won't do.
+fn Ledger.recount_savings(self, forecasts: [Forecast]) -> F64 {
   var saved = 0.0
   for point, is_walked in @walked {
     if not is_walked.has(true) { continue }

@@ -2,7 +2,7 @@
 part of survey
 
 // The visits as they're proposed: in order, with what each walk saves, and with none that's idle.
-fn scored(
+fn as_proposal(
   visits: [Visit],
   forecasts: [Forecast],
   limits: Limits,

@@ -1,31 +1,42 @@
-// Searches for a good set of visits.
+// Searches for a good set of visits. `plan_around_bookings` takes two steps:
+// 1. `draft_plan` places the visits one at a time, each where it adds most, and then calls
+//    `move_visits`. With bookings it runs twice, and the better draft is kept.
+// 2. `use_up_allowance` calls `add_spare_visits` and `move_visits` in turn, while that saves more.
+//
+// `move_visits` leaves the stops' amounts out of date, so each step follows it with `as_proposal`.
 part of survey
 
 // A move has to gain more than rounding usually could, so that two equal days don't swap.
 const worth_moving = 1.0001
 
 // The best plan that the search finds around the booked days.
-fn arrange(forecasts: [Forecast], limits: Limits, survival: Survival) -> List<Visit> {
+fn plan_around_bookings(forecasts: [Forecast], limits: Limits, survival: Survival) -> List<Visit> {
   proved require cover_the_same_days(forecasts), limits.has_room_for_bookings()
   claim is_proposal(result, forecasts, limits, survival)
   claim uses_the_allowance(result, forecasts, limits, survival)
   claim if walks_nothing(result) { has_nothing_in_reach(forecasts, limits) }
 
-  var planned = search(forecasts, limits, survival, :booked_first)
+  var planned = draft_plan(forecasts, limits, survival, :booked_first)
   if not limits.booked_days.is_empty() {
     // A booked day can't move, so it may hold on to points that another day should have had.
-    other = search(forecasts, limits, survival, :booked_last)
+    other = draft_plan(forecasts, limits, survival, :booked_last)
     if saved_finds(other) > saved_finds(planned) * worth_moving { planned = other }
   }
 
-  completed(planned, forecasts, limits, survival)
+  use_up_allowance(planned, forecasts, limits, survival)
 }
 
 // Whether the booked days get their points before the other visits are placed, or afterwards and
 // from the latest back.
-type Order = booked_first | booked_last
+type BookingOrder = booked_first | booked_last
 
-fn search(forecasts: [Forecast], limits: Limits, survival: Survival, order: Order) -> List<Visit> {
+// A first plan, which may leave a visit unused that has something to pick up.
+fn draft_plan(
+  forecasts: [Forecast],
+  limits: Limits,
+  survival: Survival,
+  order: BookingOrder,
+) -> List<Visit> {
   proved require cover_the_same_days(forecasts), limits.has_room_for_bookings()
   claim is_proposal(result, forecasts, limits, survival)
   claim if walks_nothing(result) { has_nothing_in_reach(forecasts, limits) }
@@ -34,7 +45,7 @@ fn search(forecasts: [Forecast], limits: Limits, survival: Survival, order: Orde
   var ledger = Ledger(visits, forecasts, survival)
   spec untouched = ledger
   match order {
-    :booked_first => improve(edit visits, edit ledger, forecasts, limits)
+    :booked_first => move_visits(edit visits, edit ledger, forecasts, limits)
     :booked_last => visits.reverse()
   }
 
@@ -55,15 +66,15 @@ fn search(forecasts: [Forecast], limits: Limits, survival: Survival, order: Orde
     visits.push(visit)
   }
 
-  improve(edit visits, edit ledger, forecasts, limits)
+  move_visits(edit visits, edit ledger, forecasts, limits)
   prove if walks_nothing(visits) { has_nothing_in_reach(forecasts, limits) }
   proof saving_is_having_a_walk(ledger.walked, visits, forecasts, survival)
-  scored(visits, forecasts, limits, survival)
+  as_proposal(visits, forecasts, limits, survival)
 }
 
 // Moving a visit can leave finds for a day that had none. So this adds visits and moves them in
 // turn, and always ends by adding.
-fn completed(
+fn use_up_allowance(
   planned: [Visit],
   forecasts: [Forecast],
   limits: Limits,
@@ -81,19 +92,19 @@ fn completed(
     decreases record.room()
     invariant if walks_nothing(visits) { walks_nothing(planned) }
 
-    visits = with_spare_visits(visits, forecasts, limits, survival)
+    visits = add_spare_visits(visits, forecasts, limits, survival)
     if not record.raise(saved_finds(visits)) { return visits }
     var ledger = Ledger(visits, forecasts, survival)
     proof saving_is_having_a_walk(ledger.walked, visits, forecasts, survival)
-    improve(edit visits, edit ledger, forecasts, limits)
+    move_visits(edit visits, edit ledger, forecasts, limits)
     proof saving_is_having_a_walk(ledger.walked, visits, forecasts, survival)
-    visits = scored(visits, forecasts, limits, survival)
+    visits = as_proposal(visits, forecasts, limits, survival)
   }
 }
 
 // Adds a visit on each free day that has finds lying bare, while the allowance lasts. A walk only
 // changes what's lying on later days, so one pass in date order misses none.
-fn with_spare_visits(
+fn add_spare_visits(
   planned: [Visit],
   forecasts: [Forecast],
   limits: Limits,
@@ -120,7 +131,7 @@ fn with_spare_visits(
     spec visit = extra
     visits.push(extra)
     spec added = visits
-    visits = scored(visits, forecasts, limits, survival)
+    visits = as_proposal(visits, forecasts, limits, survival)
     proof an_added_visit_leaves_the_past(before, visit, added, visits, forecasts, limits, survival)
     lying = lying_around(visits, forecasts, survival)
   }
@@ -130,7 +141,12 @@ fn with_spare_visits(
 
 // The first visits were placed before the later ones were known. So this moves each visit to its
 // best day and points, given the others, until none is worth moving. A booked visit keeps its day.
-fn improve(edit visits: List<Visit>, edit ledger: Ledger, forecasts: [Forecast], limits: Limits) {
+fn move_visits(
+  edit visits: List<Visit>,
+  edit ledger: Ledger,
+  forecasts: [Forecast],
+  limits: Limits,
+) {
   proved require every visit in visits { is_allowed(visit, forecasts, limits) }
   proved require are_on_separate_days(visits), ledger.tracks(visits, forecasts)
   claim every visit in visits { is_allowed(visit, forecasts, limits) }
@@ -193,7 +209,7 @@ fn improve(edit visits: List<Visit>, edit ledger: Ledger, forecasts: [Forecast],
     }
 
     // Once finds have decayed to the smallest floats, rounding can make any move look like a gain.
-    if has_moved and not record.raise(ledger.saved_finds(forecasts)) { break }
+    if has_moved and not record.raise(ledger.recount_savings(forecasts)) { break }
   }
 }
 
