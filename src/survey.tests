@@ -141,7 +141,8 @@ test "a plan after a log saves what it says of what remains" (
     < 1e-6
 }
 
-fn walk_on(day: Size, forecasts: [Forecast]) -> Visit {
+// A visit to every point that's bare on that day, whatever the limit on points.
+fn walk_everywhere(day: Size, forecasts: [Forecast]) -> Visit {
   var stops = List<Stop>()
   for point, forecast in forecasts {
     if forecast.days[day].is_bare() { stops.push(Stop { point, finds: 0.0 }) }
@@ -167,7 +168,7 @@ test "no visit would do better on another day" (skies: [Sky; 12], visits: Few) {
     for day in 0..skies.size {
       var other = copy planned
       if moved < other.size { _ = other.remove(moved) }
-      other.push(walk_on(day, forecasts))
+      other.push(walk_everywhere(day, forecasts))
       expect modelled_savings(other, forecasts, 2.0) <= saved * 1.001
     }
   }
@@ -227,7 +228,7 @@ test "a plan around booked days has them all, saves what it says, and wastes non
         continue
       }
 
-      for walk in walks_on(day, forecasts, points_per_visit) {
+      for walk in possible_visits(day, forecasts, points_per_visit) {
         var other = copy planned
         other[at] = walk
         expect modelled_savings(other, forecasts, 2.0) <= saved * 1.001
@@ -237,8 +238,8 @@ test "a plan around booked days has them all, saves what it says, and wastes non
 }
 
 // Every way to walk as many of that day's bare points as the team can.
-fn walks_on(day: Size, forecasts: [Forecast], points_per_visit: Size) -> List<Visit> {
-  bare = walk_on(day, forecasts).stops
+fn possible_visits(day: Size, forecasts: [Forecast], points_per_visit: Size) -> List<Visit> {
+  bare = walk_everywhere(day, forecasts).stops
   var choices: List<List<Stop>> = [[]]
   for stop in bare { choices.append(choices.map(stops => stops + [stop])) }
   choices
@@ -292,7 +293,7 @@ test "with a limit on points, no unused visit would add anything" (
   saved = modelled_savings(planned, forecasts, 2.0)
   for day in 0..skies.size {
     if planned.any(visit => visit.day == day) { continue }
-    expect modelled_savings(planned + [walk_on(day, forecasts)], forecasts, 2.0) <= saved
+    expect modelled_savings(planned + [walk_everywhere(day, forecasts)], forecasts, 2.0) <= saved
   }
 }
 

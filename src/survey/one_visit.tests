@@ -5,7 +5,7 @@ fn plain_best_visit(taken: [Visit], ledger: Ledger, forecasts: [Forecast], reach
   var best: Visit? = none
   for day in 0..forecasts[0].days.size {
     if taken.any(visit => visit.day == day) { continue }
-    var stops = walk_on(day, forecasts).stops
+    var stops = walk_everywhere(day, forecasts).stops
       .map(stop => Stop { ..stop, finds: ledger.gains[stop.point][day] })
       .filter(stop => stop.finds > 0.0)
     if stops.size > reach {
