@@ -46,8 +46,7 @@ fn keep_richest(edit stops: List<Stop>, count: Size) {
 }
 
 // The visit that adds most on a free day, or none if none adds anything. The earlier day wins a
-// tie. `likely_day` is tried first, to rule most of the others out. If it's booked, it's the only
-// one.
+// tie. `likely_day` is only a hint for speed: it's tried first, to rule most of the others out.
 fn best_visit(
   taken: [Visit],
   ledger: Ledger,
@@ -56,7 +55,6 @@ fn best_visit(
   likely_day: Size,
 ) -> Visit? {
   proved require likely_day >= limits.first_day, not has_visit_on(taken, likely_day)
-  claim if result is some(visit) and limits.is_booked(likely_day) { visit.day == likely_day }
   claim if result is some(visit) { is_allowed(visit, forecasts, limits) }
   claim if result is some(visit) {
     every other in taken { other.day != visit.day }
@@ -69,42 +67,66 @@ fn best_visit(
   claim if result is some(visit) { visit.finds() > 0.0 }
   claim if result is none and limits.points_per_visit > 0 {
     every day in limits.first_day..ledger.has_bare_point.size {
-      if (day == likely_day or not limits.is_booked(likely_day)) and not has_visit_on(taken, day) {
-        ledger.offers_nothing(forecasts, day)
-      }
+      if not has_visit_on(taken, day) { ledger.offers_nothing(forecasts, day) }
     }
   }
 
   var best = best_visit_on(likely_day, ledger.gains, forecasts, limits)
-  if not limits.is_booked(likely_day) {
-    // No ceiling is below the cutoff at every stop, so that has to be less than this visit has.
-    least = best.stops.map(stop => stop.finds).min() else 0.0
-    cutoff = if best.stops.size == limits.points_per_visit { 0.999 * least } else { 0.0 }
-    ceilings = ledger.ceilings(cutoff, limits)
-    var most = best.finds()
-    for day in limits.first_day..ceilings.size {
-      invariant every stop in best.stops {
-        stop.finds > 0.0 and adds_finds(ledger.gains, forecasts, stop.point, best.day)
-      }
 
-      invariant identical(most, best.finds())
-      invariant if best.stops.is_empty() and limits.points_per_visit > 0 {
-        ledger.offers_nothing(forecasts, likely_day) and every past in limits.first_day..day {
-          has_visit_on(taken, past) or ledger.offers_nothing(forecasts, past)
-        }
-      }
+  // No ceiling is below the cutoff at every stop, so that has to be less than this visit has.
+  least = best.stops.map(stop => stop.finds).min() else 0.0
+  cutoff = if best.stops.size == limits.points_per_visit { 0.999 * least } else { 0.0 }
+  ceilings = ledger.ceilings(cutoff, limits)
+  var most = best.finds()
+  for day in limits.first_day..ceilings.size {
+    invariant every stop in best.stops {
+      stop.finds > 0.0 and adds_finds(ledger.gains, forecasts, stop.point, best.day)
+    }
 
-      if day == likely_day or most > 0.0 and ceilings[day] * worth_moving < most { continue }
-      if not ledger.has_bare_point[day] or taken.any(visit => visit.day == day) { continue }
-      candidate = best_visit_on(day, ledger.gains, forecasts, limits)
-      if candidate.finds() > most or candidate.finds() == most and day < best.day {
-        most = candidate.finds()
-        best = candidate
+    invariant identical(most, best.finds())
+    invariant if best.stops.is_empty() and limits.points_per_visit > 0 {
+      ledger.offers_nothing(forecasts, likely_day) and every past in limits.first_day..day {
+        has_visit_on(taken, past) or ledger.offers_nothing(forecasts, past)
       }
+    }
+
+    if day == likely_day or most > 0.0 and ceilings[day] * worth_moving < most { continue }
+    if not ledger.has_bare_point[day] or taken.any(visit => visit.day == day) { continue }
+    candidate = best_visit_on(day, ledger.gains, forecasts, limits)
+    if candidate.finds() > most or candidate.finds() == most and day < best.day {
+      most = candidate.finds()
+      best = candidate
     }
   }
 
   if best.stops.is_empty() { none } else { best }
+}
+
+// The visit that adds most in place of the one on `day`, or none if none adds anything. A booked
+// visit can only change its points.
+fn best_replacement(
+  day: Size,
+  others: [Visit],
+  ledger: Ledger,
+  forecasts: [Forecast],
+  limits: Limits,
+) -> Visit? {
+  proved require day >= limits.first_day, not has_visit_on(others, day)
+  claim if result is some(visit) and limits.is_booked(day) { visit.day == day }
+  claim if result is some(visit) {
+    is_allowed(visit, forecasts, limits) and every other in others { other.day != visit.day }
+  }
+
+  claim if result is some(visit) {
+    visit.stops.size > 0 and ledger.gains[visit.stops[0].point][visit.day] > 0.0
+  }
+
+  claim if result is some(visit) { visit.finds() > 0.0 }
+  claim if result is none and limits.points_per_visit > 0 { ledger.offers_nothing(forecasts, day) }
+
+  if not limits.is_booked(day) { return best_visit(others, ledger, forecasts, limits, day) }
+  visit = best_visit_on(day, ledger.gains, forecasts, limits)
+  if visit.stops.is_empty() { none } else { visit }
 }
 
 // For each open day, an amount that no visit on it can exceed, since a stop adds at most the cutoff

@@ -38,3 +38,12 @@ test "the best visit is the one that a full search finds, whichever day is tried
     taken.push(expected else break)
   }
 }
+
+test "a booked day binds its replacement, but is no more than a hint to the best visit" {
+  forecasts = bare_ice([:thaw, :heatwave])
+  ledger = Ledger([], forecasts, 0.7)
+  booked = Limits { ..one_visit, booked_days: [0] }
+  expect best_replacement(0, [], ledger, forecasts, booked)?.day == 0
+  expect best_replacement(0, [], ledger, forecasts, one_visit)?.day == 1
+  expect best_visit([], ledger, forecasts, booked, likely_day: 0)?.day == 1
+}

@@ -191,7 +191,7 @@ fn move_visits(
       spec others = ledger
       worth = current.stops.sum(stop => ledger.gains[stop.point][current.day])
       prove if current.stops.is_empty() { worth * worth_moving == 0.0 }
-      if best_visit(visits, ledger, forecasts, limits, current.day) is some(best)
+      if best_replacement(current.day, visits, ledger, forecasts, limits) is some(best)
           and best.finds() > worth * worth_moving {
         visits.insert(at, best)
         ledger.mark(best, true, forecasts)
