@@ -1,6 +1,13 @@
 // Chooses the day and the points for one visit, given all the others.
 part of survey
 
+// A ceiling is added up in another order than a visit's finds, so rounding could leave it just
+// under them. It's multiplied by this before it rules a day out.
+const ceiling_padding = 1.0001
+
+// A cutoff's share of the least stop. See `cutoff_to_beat`.
+const just_under = 0.999
+
 fn best_visit_on(day: Size, gains: [List<F64>], forecasts: [Forecast], limits: Limits) -> Visit {
   proved require day >= limits.first_day
   claim result.day == day and is_allowed(result, forecasts, limits)
@@ -72,11 +79,7 @@ fn best_visit(
   }
 
   var best = best_visit_on(likely_day, ledger.gains, forecasts, limits)
-
-  // No ceiling is below the cutoff at every stop, so that has to be less than this visit has.
-  least = best.stops.map(stop => stop.finds).min() else 0.0
-  cutoff = if best.stops.size == limits.points_per_visit { 0.999 * least } else { 0.0 }
-  ceilings = ledger.ceilings(cutoff, limits)
+  ceilings = ledger.ceilings(cutoff_to_beat(best, limits), limits)
   var most = best.finds()
   for day in limits.first_day..ceilings.size {
     invariant every stop in best.stops {
@@ -90,7 +93,7 @@ fn best_visit(
       }
     }
 
-    if day == likely_day or most > 0.0 and ceilings[day] * worth_moving < most { continue }
+    if day == likely_day or most > 0.0 and ceilings[day] * ceiling_padding < most { continue }
     if not ledger.has_bare_point[day] or taken.any(visit => visit.day == day) { continue }
     candidate = best_visit_on(day, ledger.gains, forecasts, limits)
     if candidate.finds() > most or candidate.finds() == most and day < best.day {
@@ -142,6 +145,17 @@ fn Ledger.ceilings(self, cutoff: F64, limits: Limits) -> List<F64> {
   ceilings
 }
 
+// The cutoff for ceilings that rule out the days that can't beat this visit. It affects only speed.
+//
+// If the visit has room for more stops, that's 0. Otherwise its least stop would give the tightest
+// ceilings. But every ceiling is at least the cutoff times the number of stops. If the visit has
+// one stop, or equal ones, that would be all that it saves, and no day would be ruled out. So the
+// cutoff is a little lower, by more than `ceiling_padding` puts back.
+fn cutoff_to_beat(visit: Visit, limits: Limits) -> F64 {
+  least = visit.stops.map(stop => stop.finds).min() else 0.0
+  if visit.stops.size == limits.points_per_visit { just_under * least } else { 0.0 }
+}
+
 // The free day with most to gain at all of its points together.
 fn richest_day(taken: [Visit], ledger: Ledger, limits: Limits) -> Size? {
   claim if result is some(day) { day >= limits.first_day and not has_visit_on(taken, day) }
@@ -149,7 +163,7 @@ fn richest_day(taken: [Visit], ledger: Ledger, limits: Limits) -> Size? {
     every day in limits.first_day..ledger.has_bare_point.size { has_visit_on(taken, day) }
   }
 
-  totals = ledger.ceilings(0.0, limits)
+  totals = ledger.daily_gains(limits)
   var richest: Size? = none
   for day in limits.first_day..totals.size {
     if richest is some(other) and totals[day] <= totals[other] { continue }
@@ -157,4 +171,16 @@ fn richest_day(taken: [Visit], ledger: Ledger, limits: Limits) -> Size? {
   }
 
   richest
+}
+
+// For each open day, what there is to gain at all of its points together.
+fn Ledger.daily_gains(self, limits: Limits) -> List<F64> {
+  claim result.size == @has_bare_point.size
+
+  var totals = List.filled(@has_bare_point.size, 0.0)
+  for gains in @gains {
+    for day in limits.first_day..totals.size { totals[day] += gains[day] }
+  }
+
+  totals
 }

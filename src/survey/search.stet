@@ -9,6 +9,9 @@ part of survey
 // A move has to gain more than rounding usually could, so that two equal days don't swap.
 const worth_moving = 1.0001
 
+// The second draft has to save this many times what the first does, so that the first wins a tie.
+const worth_redrafting = 1.0001
+
 // The best plan that the search finds around the booked days.
 fn plan_around_bookings(forecasts: [Forecast], limits: Limits, survival: Survival) -> List<Visit> {
   proved require cover_the_same_days(forecasts), limits.has_room_for_bookings()
@@ -20,7 +23,7 @@ fn plan_around_bookings(forecasts: [Forecast], limits: Limits, survival: Surviva
   if not limits.booked_days.is_empty() {
     // A booked day can't move, so it may hold on to points that another day should have had.
     other = draft_plan(forecasts, limits, survival, :booked_last)
-    if saved_finds(other) > saved_finds(planned) * worth_moving { planned = other }
+    if saved_finds(other) > saved_finds(planned) * worth_redrafting { planned = other }
   }
 
   use_up_allowance(planned, forecasts, limits, survival)
