@@ -8,15 +8,17 @@ const ceiling_padding = 1.0001
 // A cutoff's share of the least stop. See `cutoff_to_beat`.
 const just_under = 0.999
 
-fn best_visit_on(day: Size, gains: [List<F64>], forecasts: [Forecast], limits: Limits) -> Visit {
+// Takes the bare points with the highest scores on that day, and gives each stop its score as its
+// finds. The scores are by point and then by day, and the caller chooses what they measure.
+fn best_visit_on(day: Size, scores: [List<F64>], forecasts: [Forecast], limits: Limits) -> Visit {
   proved require day >= limits.first_day
   claim result.day == day and is_allowed(result, forecasts, limits)
   claim every stop in result.stops {
-    stop.finds > 0.0 and adds_finds(gains, forecasts, stop.point, day)
+    stop.finds > 0.0 and adds_finds(scores, forecasts, stop.point, day)
   }
 
   claim if limits.points_per_visit > 0
-      and any point in 0..forecasts.size { adds_finds(gains, forecasts, point, day) } {
+      and any point in 0..forecasts.size { adds_finds(scores, forecasts, point, day) } {
     result.stops.size > 0
   }
 
@@ -29,10 +31,10 @@ fn best_visit_on(day: Size, gains: [List<F64>], forecasts: [Forecast], limits: L
 
     invariant stops.all_distinct(stop => stop.point)
     invariant every stop in stops {
-      stop.finds > 0.0 and adds_finds(gains, forecasts, stop.point, day)
+      stop.finds > 0.0 and adds_finds(scores, forecasts, stop.point, day)
     }
 
-    finds = gains[point][day]
+    finds = scores[point][day]
     if finds > least and forecast.days[day].is_bare() { stops.push(Stop { point, finds }) }
 
     // Thinning them out on the way is much quicker than sorting them all.

@@ -128,6 +128,9 @@ fn add_spare_visits(
 
     if visits.size >= limits.visits_left() { break }
     if visits.any(visit => visit.day == day) { continue }
+
+    // This goes by all that's lying there, even what a later walk would have saved, and not by the
+    // ledger's gains. A gain can round to 0 while finds are still lying.
     extra = best_visit_on(day, lying, forecasts, limits)
     if extra.stops.is_empty() { continue }
     spec before = visits

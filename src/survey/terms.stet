@@ -168,11 +168,12 @@ spec fn are_gains(gains: [F64], forecast: Forecast, is_walked: [Bool], survival:
   }
 }
 
-spec fn adds_finds(gains: [List<F64>], forecasts: [Forecast], point: Int, day: Int) -> Bool {
+// Whether that point can be searched on that day, and has a score above 0.
+spec fn adds_finds(scores: [List<F64>], forecasts: [Forecast], point: Int, day: Int) -> Bool {
   is_snow_free(forecasts, point, day)
-    and point < gains.size
-    and day < gains[point].size
-    and gains[point][day] > 0.0
+    and point < scores.size
+    and day < scores[point].size
+    and scores[point][day] > 0.0
 }
 
 spec fn Ledger.has_true_gains(self, forecasts: [Forecast]) -> Bool {
