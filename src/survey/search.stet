@@ -90,13 +90,13 @@ fn use_up_allowance(
 
   if planned.size >= limits.visits_left() { return planned }
 
-  var visits = copy planned, record = Record { bits: saved_finds(planned).bits() }
+  var visits = copy planned, brake = LoopBrake { most_saved_bits: saved_finds(planned).bits() }
   loop {
-    decreases record.room()
+    decreases brake.most_rounds_left()
     invariant if walks_nothing(visits) { walks_nothing(planned) }
 
     visits = add_spare_visits(visits, forecasts, limits, survival)
-    if not record.raise(saved_finds(visits)) { return visits }
+    if not brake.allows_another_round(saved_finds(visits)) { return visits }
     var ledger = Ledger(visits, forecasts, survival)
     proof saving_is_having_a_walk(ledger.walked, visits, forecasts, survival)
     move_visits(edit visits, edit ledger, forecasts, limits)
@@ -166,9 +166,9 @@ fn move_visits(
       and ledger.offers_nothing_to(visits, forecasts, limits)
   }
 
-  var has_moved = true, record = Record {}
+  var has_moved = true, brake = LoopBrake {}
   while has_moved {
-    decreases (record.room(), if has_moved { 1 } else { 0 })
+    decreases (brake.most_rounds_left(), if has_moved { 1 } else { 0 })
     invariant keeps_booked_days(old visits, visits, limits)
     invariant if walks_nothing(visits) {
       walks_nothing(old visits)
@@ -215,17 +215,17 @@ fn move_visits(
     }
 
     // Once finds have decayed to the smallest floats, rounding can make any move look like a gain.
-    if has_moved and not record.raise(ledger.recount_savings(forecasts)) { break }
+    if has_moved and not brake.allows_another_round(ledger.recount_savings(forecasts)) { break }
   }
 }
 
-// The most that a plan has saved so far. A search that only goes on while it beats this has to end,
-// however its amounts are rounded.
-type Record { bits: u64 = 0 }  // Floats from 0 up are in the same order as their bits.
+// Stops a loop at the first round that saves no more than an earlier one. There are only so many
+// floats, so the loop has to end, however its amounts are rounded.
+type LoopBrake { most_saved_bits: u64 = 0 }  // Floats from 0 up are in the order of their bits.
 
-// Returns whether that's a new record.
-fn Record.raise(edit self, saved: F64) -> Bool {
-  if saved.bits() <= @bits { return false }
-  @bits = saved.bits()
+// Takes what the plan saves after a round, and returns whether the loop may go on.
+fn LoopBrake.allows_another_round(edit self, saved: F64) -> Bool {
+  if saved.bits() <= @most_saved_bits { return false }
+  @most_saved_bits = saved.bits()
   true
 }

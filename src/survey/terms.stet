@@ -235,7 +235,7 @@ spec fn Ledger.offers_nothing_to(
 
 spec fn are_on_separate_days(visits: [Visit]) -> Bool { visits.all_distinct(visit => visit.day) }
 
-spec fn Record.room(self) -> Int { Int(u64.max_value()) - Int(@bits) }
+spec fn LoopBrake.most_rounds_left(self) -> Int { Int(u64.max_value()) - Int(@most_saved_bits) }
 
 spec fn keeps_booked_days(before: [Visit], after: [Visit], limits: Limits) -> Bool {
   after.size == before.size and every at, visit in before {
