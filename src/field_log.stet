@@ -1,7 +1,7 @@
 // What the team has walked and measured so far in the season.
 import time
 import ./patch { Point }
-import ./sheet { Clue, Row }
+import ./sheet { OptionalColumn, Row }
 import ./weather { Weather, date_of }
 
 // The depth over the old ice in the evening, or over the ground where there's none.
@@ -55,6 +55,11 @@ fn parse_entry(row: Row) -> Entry {
   Entry { is_walked, cover_cm }
 }
 
+const cover_column = OptionalColumn {
+  name: "cover_cm",
+  clues: [:starts_with("cover"), :contains("depth"), :contains("cm")],
+}
+
 // Reads rows in any order.
 pub fn parse(text: Str, points: [Point], season: Weather) -> FieldLog {
   claim terminates
@@ -63,8 +68,7 @@ pub fn parse(text: Str, points: [Point], season: Weather) -> FieldLog {
   for at, point in points { positions[point.name] = at }
 
   var log = FieldLog.empty(points.size)
-  clues = [Clue { word: "depth", column: "cover_cm" }, Clue { word: "cm", column: "cover_cm" }]
-  for row in sheet.rows(text, ["date", "point", "walked"], ["cover_cm"], clues) {
+  for row in sheet.rows(text, ["date", "point", "walked"], [cover_column]) {
     name = row.text("point")
     point = positions.get(name) else fail row.refusal("there's no point named \"{name}\"")
     date = date_of(row)

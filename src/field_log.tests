@@ -65,6 +65,10 @@ test "a faulty row is refused by its line" {
   expect refusal("{header}2027-07-01,A,yes,\n{row}\n") == "line 3: {reason}"
 }
 
+test "a heading that says depth is named before one that says cm" {
+  expect refusal("date,point,walked,Snow cm,Depth\n").starts_with("the column Depth would be")
+}
+
 table Piece | text: Str {
   nothing   | ""
   space     | " "

@@ -2,7 +2,7 @@
 import time { Date }
 import ./column { Column, Density, Kind, Layer, kind_of }
 import ./dating { Formed }
-import ./sheet { BadInput, Row }
+import ./sheet { BadInput, OptionalColumn, Row }
 
 pub data Terrain {
   slope_deg: F64,
@@ -13,12 +13,15 @@ pub data Terrain {
 
 pub data Point { name: Text, terrain: Terrain, column: Column }
 
+const aspect_column = OptionalColumn { name: "aspect_deg", clues: [:starts_with("aspect")] }
+const density_column = OptionalColumn { name: "density_kg_m3", clues: [:starts_with("density")] }
+
 // Keeps the file's order.
 pub fn parse_terrain(text: Str) -> Map<Text, Terrain> {
   claim terminates
 
   var terrain = Map<Text, Terrain>()
-  for row in sheet.rows(text, ["point", "slope_deg", "shade", "drift"], ["aspect_deg"]) {
+  for row in sheet.rows(text, ["point", "slope_deg", "shade", "drift"], [aspect_column]) {
     name = row.text("point")
     if name.is_empty() { fail row.refusal("the point has no name") }
     if terrain.has(name) { fail row.refusal("the point {name} is listed twice") }
@@ -51,7 +54,7 @@ pub fn parse_layers(text: Str, terrain: Map<Text, Terrain>, start: Date) -> List
   }
 
   var cores = Map<Text, List<ListedLayer>>()
-  for row in sheet.rows(text, ["point", "kind", "formed", "thickness_cm"], ["density_kg_m3"]) {
+  for row in sheet.rows(text, ["point", "kind", "formed", "thickness_cm"], [density_column]) {
     name = row.text("point")
     if not terrain.has(name) { fail row.refusal("there's no point named \"{name}\"") }
     cores.get_or_insert(name, []).push(ListedLayer { line: row.line, layer: parse_layer(row) })

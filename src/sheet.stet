@@ -6,22 +6,27 @@ pub data BadInput { message: Text }
 
 pub type Row { pub readonly line: Int, cells: Map<Text, Text>, separator: csv.Separator }
 
-// A word in lower case that gives a heading away as meant for an optional column.
-pub data Clue { word: Str, column: Str }
+// A column that a file may leave out. If it's only misnamed, its values would go unused and
+// unnoticed. So a file that lacks it is refused if a heading fits a clue, and the first clue that
+// fits words the refusal.
+pub data OptionalColumn { name: Str, clues: [Clue] }
+
+// What gives a heading away as meant for an optional column. The text is in lower case.
+pub type Clue = starts_with(Str) | contains(Str)
 
 // Columns are found by name, and others are ignored. Blank rows are skipped.
-pub fn rows(text: Str, required: [Str], optional: [Str] = [], clues: [Clue] = []) -> List<Row> {
-  named_rows(text, required, optional, clues) catch csv.ParseError(e) {
+pub fn rows(text: Str, required: [Str], optional: [OptionalColumn] = []) -> List<Row> {
+  named_rows(text, required, optional) catch csv.ParseError(e) {
     fail BadInput { message: "line {e.line}: {e.kind.message()}" }
   }
 }
 
-fn named_rows(text: Str, required: [Str], optional: [Str], clues: [Clue]) -> List<Row> {
+fn named_rows(text: Str, required: [Str], optional: [OptionalColumn]) -> List<Row> {
   separator = separator_of(text, required)
   var reader = csv.reader(text, separator), found = List<Row>()
   names = read_header(edit reader)
   check_header(names, required, optional, reader.line)
-  check_clues(names, reader.row, clues)
+  for column in optional { check_not_misnamed(column, names, reader.row) }
   while next_filled_row(edit reader) {
     if reader.row.size != names.size {
       fail csv.ParseError { line: reader.line, kind: :wrong_cell_count }
@@ -61,8 +66,9 @@ fn separator_of(text: Str, required: [Str]) -> csv.Separator {
   csv.guess_separator(text)
 }
 
-fn check_header(names: [Text], required: [Str], optional: [Str], line: Size) {
-  if (required + optional).any(column => names.count(name => name == column) > 1) {
+fn check_header(names: [Text], required: [Str], optional: [OptionalColumn], line: Size) {
+  used = required + optional.map(column => column.name)
+  if used.any(column => names.count(name => name == column) > 1) {
     fail csv.ParseError { line, kind: :duplicate_column }
   }
 
@@ -71,25 +77,22 @@ fn check_header(names: [Text], required: [Str], optional: [Str], line: Size) {
       fail BadInput { message: "there's no column named {column}" }
     }
   }
-
-  // Otherwise a column headed "aspect" in place of "aspect_deg" would go unused and unnoticed.
-  for column in optional {
-    if names.any(name => name == column) { continue }
-    (quantity, _) = column.cut('_')
-    if names.first_where(name => name.starts_with(quantity)) is some(name) {
-      fail BadInput { message: "the column {name} has to be named {column}" }
-    }
-  }
 }
 
 // `headings` has the names as they were written.
-fn check_clues(names: [Text], headings: [Text], clues: [Clue]) {
-  for clue in clues {
-    if names.any(name => name == clue.column) { continue }
-    at = names.find_where(name => name.contains(clue.word)) else continue
-    fail BadInput {
-      message: "the column {headings[at].trim()} would be ignored (name it {clue.column},"
-        + " or add an empty {clue.column} if it holds something else)",
+fn check_not_misnamed(column: OptionalColumn, names: [Text], headings: [Text]) {
+  if names.any(name => name == column.name) { return }
+  for clue in column.clues {
+    match clue {
+      :starts_with(prefix) => if names.first_where(name => name.starts_with(prefix)) is some(name) {
+        fail BadInput { message: "the column {name} has to be named {column.name}" }
+      }
+      :contains(word) => if names.find_where(name => name.contains(word)) is some(at) {
+        fail BadInput {
+          message: "the column {headings[at].trim()} would be ignored (name it {column.name},"
+            + " or add an empty {column.name} if it holds something else)",
+        }
+      }
     }
   }
 }

@@ -1,5 +1,6 @@
 fn depths(text: Str) -> List<F64> {
-  rows(text, ["name", "depth"], ["aspect_deg"]).map(row => row.number("depth", -5.0, 5.0))
+  aspect = OptionalColumn { name: "aspect_deg", clues: [:starts_with("aspect")] }
+  rows(text, ["name", "depth"], [aspect]).map(row => row.number("depth", -5.0, 5.0))
 }
 
 fn refusal(text: Str) -> Text {

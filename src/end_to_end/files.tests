@@ -13,6 +13,16 @@ test "a faulty file is named" with scenarios {
   })
 }
 
+test "a misnamed optional column is refused" with scenarios {
+  with_files(Files { ..week, points: week.points.replace("aspect_deg", "Aspect") }, () => {
+    expect run_with("") == failure(1, "p.csv: the column aspect has to be named aspect_deg")
+  })
+
+  with_files(Files { ..week, layers: week.layers.replace("density_kg_m3", "density") }, () => {
+    expect run_with("") == failure(1, "l.csv: the column density has to be named density_kg_m3")
+  })
+}
+
 test "a missing day is refused by date, and nothing is predicted" with scenarios {
   with_files(Files { ..week, weather: week.weather.replace("2027-08-02,-2,0,9\n", "") }, () => {
     expect run_with("") == failure(1, "w.csv: the weather is missing for 2027-08-02")
