@@ -2,7 +2,7 @@
 import time
 import ./patch { Point }
 import ./sheet { OptionalColumn, Row }
-import ./weather { Weather, date_of }
+import ./weather { Weather }
 
 // The depth over the old ice in the evening, or over the ground where there's none.
 pub type CoverCm = F64 where 0.0 <= it <= 10_000.0
@@ -71,7 +71,7 @@ pub fn parse(text: Str, points: [Point], season: Weather) -> FieldLog {
   for row in sheet.rows(text, ["date", "point", "walked"], [cover_column]) {
     name = row.text("point")
     point = positions.get(name) else fail row.refusal("there's no point named \"{name}\"")
-    date = date_of(row)
+    date = row.date("date")
     day = time.days_between(season.first_date(), date)
     if day < 0 or day >= season.days.size {
       fail row.refusal(

@@ -1,5 +1,7 @@
 // Reads CSV as a spreadsheet saves it, with commas, or with semicolons and decimal commas.
 import csv
+import time { Date }
+import ./dating
 
 // Why an input can't be used, in words for whoever wrote it.
 pub data BadInput { message: Text }
@@ -108,6 +110,10 @@ pub fn Row.refusal(self, reason: Str) -> BadInput { BadInput { message: "line {@
 
 pub fn Row.misfit(self, column: Str, expected: Str) -> BadInput {
   @refusal("{column} has to be {expected}, but is \"{@text(column)}\"")
+}
+
+pub fn Row.date(self, column: Str) -> Date {
+  dating.parse_date(@text(column)) else fail @misfit(column, "a date such as 2027-06-30")
 }
 
 const number_marks = ascii_set(".,")

@@ -1,6 +1,5 @@
 // The daily weather at the patch, with no day left out.
 import time { Date }
-import ./dating
 import ./sheet { BadInput, Row }
 
 // The temperature is the day's mean.
@@ -120,13 +119,9 @@ fn parse_reading(row: Row) -> Reading? {
 // The dates in a file, and by day number, the readings of those that lack no value.
 data Listing { dates: Set<Date>, readings: Map<Int, Reading> }
 
-pub fn date_of(row: Row) -> Date {
-  dating.parse_date(row.text("date")) else fail row.misfit("date", "a date such as 2027-06-30")
-}
-
 // Whether the listing has the row's date, with just what the row gives for it.
 spec fn Listing.has_row(self, row: Row) -> Bool {
-  date_of(row) returns date
+  row.date("date") returns date
     and parse_reading(row) returns reading
     and @dates.has(date)
     and identical(@readings.get(date.day_number()), reading)
@@ -140,7 +135,7 @@ fn listing_of(rows: [Row]) -> Listing {
   // No date or reading is made up.
   claim if succeeds {
     (every date in result.dates {
-      any row in rows { date_of(row) returns given and given == date }
+      any row in rows { row.date("date") returns given and given == date }
     })
       and every n, _ in result.readings {
         any date in result.dates { date.day_number() == n }
@@ -151,14 +146,14 @@ fn listing_of(rows: [Row]) -> Listing {
   for at, row in rows {
     invariant every past in rows[..at] { listing.has_row(past) }
     invariant every date in listing.dates {
-      any past in rows { date_of(past) returns given and given == date }
+      any past in rows { past.date("date") returns given and given == date }
     }
 
     invariant every n, _ in listing.readings {
       any date in listing.dates { date.day_number() == n }
     }
 
-    date = date_of(row)
+    date = row.date("date")
     if listing.dates.has(date) { fail row.refusal("{date} is listed twice") }
     listing.dates.add(date)
 
