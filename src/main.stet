@@ -9,6 +9,7 @@ import ./column { Layer }
 import ./daily
 import ./field_log { FieldLog }
 import ./forecast { Forecast, counts_as_old_ice, is_history_of, is_unthawed }
+import ./options { Options }
 import ./patch { Point }
 import ./report
 import ./sheet { BadInput }
@@ -16,46 +17,7 @@ import ./survey {
   Limits, Visit, counts_only_new_finds, has_visit_on, is_worth_walking, leaves_nothing_for,
   walks_nothing,
 }
-import ./weather { Weather, is_in_order }
-
-type Years = Int where it >= 1, "has to be at least 1"
-type Points = Int where 1 <= it <= 1 << 56  // Of a Size, --help would say "at least 0".
-type HalfLife = F64 where 0.1 <= it <= 36_500.0, "has to be from 0.1 to 36500"
-type Latitude = F64 where -90.0 <= it <= 90.0, "has to be from -90 to 90"
-type Factor = F64 where 0.0 < it <= 100.0, "has to be above 0 and at most 100"
-
-// Predicts when old ice lies bare on an ice patch, and proposes survey days.
-data Options {
-  points: cli.File,  // CSV of point, slope_deg, shade, drift and perhaps aspect_deg
-  layers: cli.File,  // CSV of point, kind, formed, thickness_cm and perhaps density_kg_m3
-  weather: cli.File,  // CSV of date, temp_c, precip_mm and sunshine_h
-  visits: Size,  // the most days that the team can spend on the patch, in the whole season
-  log: cli.File?,  // CSV of date, point, walked and perhaps cover_cm, from the trips so far
-  booked: List<Date>,  // a day that has to be one of the visits, unless it has passed
-  points_per_visit: Points?,  // the most points that it can walk in a day, if not all
-  survey_from: Date?,  // propose no day before this one
-  half_life: HalfLife = 14.0,  // half of the exposed objects are lost in this time
-  start: Date?,  // the day when the layers were measured, if it isn't the weather's first
-  end: Date?,  // the last day to predict, if it isn't the weather's last
-  min_age: Years = 10,  // ice counts as old from this age
-  latitude: Latitude = 61.6,  // in degrees north
-  melt_factor: Factor = 1.0,  // scale all melting, to match measurements
-  csv: Bool,  // print a row for each point and day, in place of the report
-} where is_in_order(start, end), "--end is before --start"
-
-Options is cli.Cli {
-  points as "POINTS",
-  layers as "LAYERS",
-  weather as "WEATHER",
-  log as "--log FILE",
-  booked as "--booked DATE",
-  survey_from as "--survey-from DATE",
-  half_life as "--half-life DAYS",
-  start as "--start DATE",
-  end as "--end DATE",
-  min_age as "--min-age YEARS",
-  latitude as "--latitude DEGREES"
-}
+import ./weather { Weather }
 
 table Cause   | exit_code: u8 {
   refused     | 1
@@ -74,19 +36,19 @@ fn load<T: Owned>(path: Path, name: Str, parse: fn(Str) -> T fails BadInput) -> 
   }
 }
 
-spec fn Options.is_open(self, date: Date) -> Bool {
-  if @survey_from is some(from) { from.day_number() <= date.day_number() } else { true }
+spec fn is_open(options: Options, date: Date) -> Bool {
+  if options.survey_from is some(from) { from.day_number() <= date.day_number() } else { true }
 }
 
 // Whether that date is booked, and neither --survey-from nor the log has passed it.
-spec fn Options.is_booked_ahead(self, date: Date, log: FieldLog, season: Weather) -> Bool {
-  @booked.has(date)
-    and @is_open(date)
+spec fn is_booked_ahead(options: Options, date: Date, log: FieldLog, season: Weather) -> Bool {
+  options.booked.has(date)
+    and is_open(options, date)
     and date.day_number() >= season.first_date().day_number() + log.first_open_day
 }
 
-spec fn Options.bookings_ahead(self, log: FieldLog, season: Weather) -> Int {
-  season.days.count(day => @is_booked_ahead(day.date, log, season))
+spec fn bookings_ahead(options: Options, log: FieldLog, season: Weather) -> Int {
+  season.days.count(day => is_booked_ahead(options, day.date, log, season))
 }
 
 spec fn is_outside(date: Date, season: Weather) -> Bool {
@@ -136,17 +98,17 @@ fn limits_of(options: Options, log: FieldLog, season: Weather, point_count: Size
   claim fails
     == ((options.survey_from is some(date) and date > season.last_date())
       or (any booked in options.booked { is_outside(booked, season) })
-      or options.bookings_ahead(log, season) > max(options.visits - log.visit_days.size, 0))
+      or bookings_ahead(options, log, season) > max(options.visits - log.visit_days.size, 0))
 
   claim if succeeds {
     result.has_room_for_bookings()
-      and result.booked_days.size == options.bookings_ahead(log, season)
+      and result.booked_days.size == bookings_ahead(options, log, season)
       and every day in result.booked_days { day < season.days.size }
   }
 
   claim if succeeds {
     every at, day in season.days {
-      result.is_booked(at) == options.is_booked_ahead(day.date, log, season)
+      result.is_booked(at) == is_booked_ahead(options, day.date, log, season)
     }
   }
 
@@ -160,7 +122,7 @@ fn limits_of(options: Options, log: FieldLog, season: Weather, point_count: Size
 
   claim if succeeds {
     every at, day in season.days {
-      (at >= result.first_day) == (options.is_open(day.date) and at >= log.first_open_day)
+      (at >= result.first_day) == (is_open(options, day.date) and at >= log.first_open_day)
     }
   }
 
@@ -225,7 +187,7 @@ fn outlook_of(options: Options, points: [Point], log: FieldLog, season: Weather)
   claim if succeeds {
     every visit in result.visits {
       visit.day < season.days.size
-        and options.is_open(season.days[visit.day].date)
+        and is_open(options, season.days[visit.day].date)
         and if options.points_per_visit is some(most) { visit.stops.size <= most }
     }
   }
@@ -233,7 +195,7 @@ fn outlook_of(options: Options, points: [Point], log: FieldLog, season: Weather)
   // Every booked date that's still ahead has a visit, and no other visit counts as booked.
   claim if succeeds {
     every date in options.booked {
-      if options.is_booked_ahead(date, log, season) {
+      if is_booked_ahead(options, date, log, season) {
         any visit in result.visits { season.days[visit.day].date == date }
       }
     }
@@ -242,7 +204,7 @@ fn outlook_of(options: Options, points: [Point], log: FieldLog, season: Weather)
   claim if succeeds {
     every visit in result.visits {
       result.limits.is_booked(visit.day)
-        == options.is_booked_ahead(season.days[visit.day].date, log, season)
+        == is_booked_ahead(options, season.days[visit.day].date, log, season)
     }
   }
 
@@ -292,11 +254,11 @@ fn outlook_of(options: Options, points: [Point], log: FieldLog, season: Weather)
   claim if succeeds and walks_nothing(result.visits) {
     every point in 0..points.size {
       every at, day in season.days {
-        if options.is_open(day.date)
+        if is_open(options, day.date)
             and at >= log.first_open_day
             and is_worth_walking(result.forecasts, point, at) {
           not options.booked.has(day.date)
-            and options.visits <= log.visit_days.size + options.bookings_ahead(log, season)
+            and options.visits <= log.visit_days.size + bookings_ahead(options, log, season)
         }
       }
     }
@@ -305,7 +267,7 @@ fn outlook_of(options: Options, points: [Point], log: FieldLog, season: Weather)
   // No visit is left unused while finds lie bare on a free day that's open to survey.
   claim if succeeds and log.visit_days.size + result.visits.size < options.visits {
     every at, day in season.days {
-      if options.is_open(day.date) and at >= log.first_open_day {
+      if is_open(options, day.date) and at >= log.first_open_day {
         has_visit_on(result.visits, at)
           or leaves_nothing_for(result.visits, result.forecasts, result.limits.daily_survival(), at)
       }
