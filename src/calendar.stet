@@ -1,6 +1,7 @@
 // Draws the months in which something can be searched, with a character for each point and day.
 import time { YearMonth }
 import unicode
+import ./field_log { FieldLog }
 import ./forecast { Forecast, PointDay, Surface }
 import ./survey { Visit }
 import ./weather { Weather }
@@ -8,8 +9,8 @@ import ./weather { Weather }
 // Two months and a point's name fit in 80 columns.
 const months_per_block = 2
 
-fn legend(has_log: Bool) -> Text {
-  walked = if has_log { "   X walked" } else { "" }
+fn legend(log: FieldLog?) -> Text {
+  walked = if log is none { "" } else { "   X walked" }
   """
     W walk it   # old ice all day   + old ice for part of the day{walked}
     . snow      : firn              - young ice   _ ground
@@ -105,12 +106,7 @@ fn is_worth_showing(day: Int, visits: [Visit], forecasts: [Forecast]) -> Bool {
     or forecasts.any(forecast => forecast.days[day].was_walked or shows_old_ice(forecast.days[day]))
 }
 
-pub fn draw(
-  visits: [Visit],
-  forecasts: [Forecast],
-  weather: Weather,
-  has_log: Bool = false,
-) -> Text {
+pub fn draw(visits: [Visit], forecasts: [Forecast], weather: Weather, log: FieldLog?) -> Text {
   claim terminates
 
   var months = months_of(weather)
@@ -118,7 +114,7 @@ pub fn draw(
   if months.is_empty() { return "CALENDAR\nNo old ice comes to the surface.\n" }
 
   walked = survey.walked_days(forecasts, visits)
-  var text = "CALENDAR\n{legend(has_log)}"
+  var text = "CALENDAR\n{legend(log)}"
   for year in months.chunks_by(month => month.name.year) {
     for group in year.chunks(months_per_block) {
       text.add("\n{block(group, forecasts, walked, weather)}")

@@ -1,4 +1,4 @@
-import ./field_log { Entry }
+import ./field_log { Entry, log_of }
 import ./printed
 import ./samples { Sky, forecast_of, measured, walked, weather_of }
 import ./survey { Stop }
@@ -9,7 +9,8 @@ fn drawn(
   visits: [Visit] = [],
   log: [(Int, Entry)] = [],
 ) -> List<Text> {
-  text = draw(visits, [forecast_of(layers, skies, log: log)], weather_of(skies), not log.is_empty())
+  given: FieldLog? = if log.is_empty() { none } else { log_of(log) }
+  text = draw(visits, [forecast_of(layers, skies, log: log)], weather_of(skies), given)
   text.lines().map(line => Text(line))
 }
 
@@ -90,7 +91,7 @@ test "the calendar marks each day that exposes older ice or gives finds" (
   strata = ["snow,2027", "ice,2022", "ice,1650", "firn,1600", "ice,300"]
   layers = List.filled_by(depths.size, at => "{strata[at]},{depths[at]}")
   forecast = forecast_of(layers.map(layer => layer[..]), skies)
-  symbols = printed.calendar_in("\n{draw([], [forecast], weather_of(skies))}")
+  symbols = printed.calendar_in("\n{draw([], [forecast], weather_of(skies), log: none)}")
   for at, day in forecast.days {
     date = samples.date_of(at)
     if day.finds > 0.0 or forecast.exposures.any(exposure => exposure.date == date) {

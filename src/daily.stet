@@ -1,5 +1,6 @@
 // The prediction as CSV, with a row for each point and day, for a map or a spreadsheet.
 import csv
+import ./field_log { FieldLog }
 import ./forecast { Forecast }
 import ./survey { Visit }
 import ./weather { Weather }
@@ -30,12 +31,12 @@ fn walk_orders(visits: [Visit]) -> Map<(Int, Int), Int> {
   orders
 }
 
-pub fn sheet(visits: [Visit], forecasts: [Forecast], weather: Weather, has_log: Bool) -> Text {
+pub fn sheet(visits: [Visit], forecasts: [Forecast], weather: Weather, log: FieldLog?) -> Text {
   claim terminates
 
   walk_order = walk_orders(visits)
   var writer = csv.Writer.for_people(',', line_ending: :lf)
-  columns = if has_log { header.size } else { header.size - 1 }
+  columns = if log is none { header.size - 1 } else { header.size }
   writer.write_row(header[..columns])
   for point, forecast in forecasts {
     for at, day in forecast.days {

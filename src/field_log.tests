@@ -2,6 +2,13 @@ import ./samples { Sky, weather_of }
 
 const header = "date,point,walked,cover_cm\n"
 
+// The log of a patch with one point, from its entries by day.
+pub fn log_of(entries: [(Int, Entry)]) -> FieldLog {
+  var log = FieldLog.empty(1)
+  for (day, entry) in entries { log.add(0, day, entry) }
+  log
+}
+
 // The points are A and B, and the season is 1 to 5 July 2027.
 fn load(text: Str) -> FieldLog {
   season = weather_of(List.filled(5, Sky.thaw))

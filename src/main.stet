@@ -41,24 +41,29 @@ fn predict(options: Options) -> Text {
     options.layers.text(),
     text => patch.parse_layers(text, terrain, season.first_date()),
   )
-  log = if options.log is some(file) {
+  log: FieldLog? = if options.log is some(file) {
     load(file.path(), file.text(), text => field_log.parse(text, points, season))
   } else {
-    FieldLog.empty(points.size)
+    none
   }
 
-  Outlook { limits, forecasts, visits } = outlook_of(options, points, log, season) catch e {
+  // No log gives the same outlook as an empty one, but is printed differently.
+  empty_log = FieldLog.empty(points.size)
+  logged = log else empty_log
+  Outlook { limits, forecasts, visits } = outlook_of(options, points, logged, season) catch e {
     fail Failure { cause: :refused, message: e.message }
   }
 
-  has_log = options.log is not none
-  if options.csv { return daily.sheet(visits, forecasts, season, has_log) }
+  if options.csv { return daily.sheet(visits, forecasts, season, log) }
 
   var sections: List<Text> = [report.heading(forecasts, season, options.min_age)]
-  if has_log { sections.push(report.trips(log, forecasts, season, limits)) }
-  sections.push(report.plan(visits, forecasts, season, limits, has_log))
+  if log is some(given) {
+    sections.push(report.field_log(given, forecasts, season, limits))
+  }
+
+  sections.push(report.plan(visits, forecasts, season, limits, log))
   sections.push(report.exposures(forecasts))
-  sections.push(calendar.draw(visits, forecasts, season, has_log))
+  sections.push(calendar.draw(visits, forecasts, season, log))
   sections.join("\n")
 }
 

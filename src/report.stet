@@ -13,7 +13,7 @@ pub fn heading(forecasts: [Forecast], weather: Weather, min_age: Int) -> Text {
     + " Old ice is at least {min_age.with_noun("year", "years")} old.\n"
 }
 
-pub fn trips(log: FieldLog, forecasts: [Forecast], weather: Weather, limits: Limits) -> Text {
+pub fn field_log(log: FieldLog, forecasts: [Forecast], weather: Weather, limits: Limits) -> Text {
   claim terminates
 
   summary =
@@ -44,7 +44,7 @@ pub fn plan(
   forecasts: [Forecast],
   weather: Weather,
   limits: Limits,
-  has_log: Bool = false,
+  log: FieldLog?,
 ) -> Text {
   claim terminates
 
@@ -59,7 +59,7 @@ pub fn plan(
     "about {percent(survey.saved_finds(visits), emerged)} of the finds that emerge"
   }
 
-  noun = if has_log { "remaining visit" } else { "visit" }
+  noun = if log is none { "visit" } else { "remaining visit" }
   var text = "SURVEY PLAN\n{visits.size} of {limits.visits_left().with_noun(noun, "{noun}s")},"
     + " saving {saved}.\n"
   for at, visit in visits {

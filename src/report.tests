@@ -6,7 +6,7 @@ const limits = Limits { visits: 1, points_per_visit: 1, first_day: 0, half_life_
 // The words of the row for a walk on that day.
 fn walk_row(layers: [Str], skies: [Sky], day: Size) -> Text {
   visit = Visit { day, stops: [Stop { point: 0, finds: 0.0 }] }
-  text = plan([visit], [forecast_of(layers, skies)], weather_of(skies), limits)
+  text = plan([visit], [forecast_of(layers, skies)], weather_of(skies), limits, log: none)
   (text.lines().last() else panic("the plan has a row")).words().list().join(" ")
 }
 
