@@ -118,9 +118,11 @@ fn pass_day(edit column: Column, date: Date, snow: Grams, heat: Heat) -> Turnove
   claim column.is_no_younger_than(date.day_number())
   claim if snow > 0 { result.morning_top is some(top) and top.kind() is :snow }
   claim result.morning_top == result.morning_layers.last()
+  claim if heat.warmth == 0 and heat.sunlight == 0 { column.layers == result.morning_layers }
+
+  // Between them, these say that a layer that's still covered has kept its place and lost nothing.
   claim is_morning_after(old column.layers, result.morning_layers, snow, date)
   claim is_evening_after(result.morning_layers, column.layers)
-  claim if heat.warmth == 0 and heat.sunlight == 0 { column.layers == result.morning_layers }
 
   // Only what was uncovered has melted, and no old ice has gone without being counted as melted.
   claim every part in result.melted {
@@ -138,12 +140,6 @@ fn pass_day(edit column: Column, date: Date, snow: Grams, heat: Heat) -> Turnove
       and result.melted.first() is some(part)
       and part.formed == top.formed
       and part.density == top.density
-  }
-
-  // A layer that's still covered at the end of the day has kept its place and lost nothing.
-  claim every i in 0..min(column.layers.size - 1, old column.layers.size) {
-    column.layers[i].formed == (old column.layers)[i].formed
-      and column.layers[i].grams >= (old column.layers)[i].grams
   }
 
   claim total_grams(column.layers) == total_grams(old column.layers) + snow - result.runoff
