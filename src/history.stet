@@ -51,9 +51,12 @@ pub spec fn cover_base(layers: [Layer], date: Date, min_age: Int) -> Int {
   if top_old_ice is some(at) { at + 1 } else { 0 }
 }
 
-// Whether the evening's cover is the measured one to within 0.01 cm, and is gone only for a depth
-// of
-// 0. Only the top has changed, and no old ice has gone.
+// Whether the evening's cover is the measured one, and is gone only if that was 0. Only the top has
+// changed, and no old ice has gone.
+//
+// The team's rule allows 0.1 cm, but this allows only 100,000 nm, which is 0.01 cm. Layers hold
+// whole grams, and that's the depth of a gram of the lightest snow. The rest of the 0.1 cm more
+// than covers rounding the measured depth to nanometres.
 pub spec fn PointDay.is_corrected_to(self, measured_cm: CoverCm, date: Date, min_age: Int) -> Bool {
   base = cover_base(@predicted_layers, date, min_age)
   is_trimmed_or_topped(@predicted_layers, @evening_layers, date.day_number())

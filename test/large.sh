@@ -1,5 +1,7 @@
 #!/bin/sh
-# Runs 1,000 points through four years, and checks the plan against the weather file itself.
+# Runs 1,000 points through four years, and checks the plan against the weather file itself. Then
+# plans again with a log of 5,000 rows, with booked days as well, and with all of a plan's own days
+# booked.
 set -eu
 
 awk 'BEGIN {
