@@ -197,8 +197,8 @@ These are proved:
 - **The plan keeps to your limits.** Visits made and proposed together never exceed `--visits`, unless those made already do, and then none is proposed. No visit has more points than `--points-per-visit`, comes before `--survey-from`, or is on or before the log's latest date.
 - **The plan uses your allowance.** A visit is only left unused if no finds are still lying at a bare point on any free day that's open to survey.
 - **Every booked day that's still ahead has a visit,** or else the run is refused. Bookings never change the predicted snow, ice or finds.
-- **What you've logged counts.** On a measured evening, the model's cover is your depth to within 0.1 cm, and is gone only if you measured 0. A proposed walk never counts finds that a logged walk picked up from old ice or the ground.
-- **A day with no weather stops the run,** and is never taken for a cold one.
+- **What you've logged counts.** On a measured evening, the model's cover is your depth to within 0.1 cm, and is gone only if you measured 0. A proposed walk counts no more than has emerged at its point since your last logged walk there on an evening of old ice or ground.
+- **A predicted day with no weather stops the run,** and is never taken for a cold one.
 - **Layers stay in age order, and none melts while another covers it.**
 - **The calculation always ends,** from making sense of the files' text to writing the answer's.
 
@@ -212,7 +212,7 @@ These are proved:
 ### What else is proved
 **The layers.** No measured layer is later than the first day, and a row of snow or firn is never read as ice. No point is dropped or given another's terrain. Each day begins with the layers that the day before left, or the measured ones, with any snowfall on top. The predicted surface is the layer that's really on top. Apart from a correction, a point's water changes by exactly its snowfall less its runoff, and nothing runs off at 0 °C or below.
 
-**Snow.** None settles on a dry day, at 2 °C or above, on a slope of 60° or more, or with a drift of 0. Some always does if each value is at least 0.001 clear of those limits. To within a gram per m², it's never more than the precipitation times the drift, and is all of that in a frost on a slope of up to 35°. Snow that fell or was measured keeps a point out of the plan through a frost of up to four years, unless a correction takes something off.
+**Snow.** None settles on a dry day, at 2 °C or above, on a slope of 60° or more, or with a drift of 0. Some always does if each value is at least 0.001 clear of those limits. To within a gram per m², it's never more than the precipitation times the drift, and is all of that in a frost on a slope of up to 35°. Snow that fell, or that a correction added, keeps a point out of the plan through a frost of up to four years, unless a correction takes something off.
 
 **The field log.** Once it's read, each point gets its own walks and depths, and the visits made are just the dates with a walk. Nothing is corrected without a depth. A correction changes only the top, takes no old ice, and undoes no exposure or finds.
 
